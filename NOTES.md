@@ -1,0 +1,22 @@
+# Notes
+
+## Open questions about the spec
+- **Should a phrase run across the end of the subject, or across a quote that was left out?** The
+  spec has positions rise by exactly one through a message's text, so today it does. The subject
+  "Freight" and the body "Budget is ready" match the phrase "freight budget".
+- **Is "On … wrote:" left out when no quote follows it?** The spec says "their" line, so it's only
+  left out before a quote, or at the very end, where the quote was cut. Before the author's own
+  text, it's counted.
+- **What if an HTML part has a plain one beside it that isn't its alternative,** such as a mailing
+  list's footer? Both are indexed, since the footer alone would lose the message.
+
+## Rules that must always hold
+1. A search finds the person who said something: no word from a quoted line, or from its
+   "On … wrote:" line, gets a position.
+2. Positions in a message's text rise by exactly one from each counted word to the next.
+3. A phrase matches a message exactly where its words are consecutive, and a proximity query exactly
+   where they're within the stated distance.
+4. Once a file's removal has been applied, no query returns it.
+5. Indexing the same file twice leaves the same postings as indexing it once.
+6. A crash in the middle of an update loses nothing that was applied, and leaves an index that works.
+7. My mail is only ever read.

@@ -1,0 +1,76 @@
+// What counts as a word. Messages and queries are both split here, so that they always agree.
+import text_search
+import unicode
+
+// What a character does to the word that's being read.
+type Role =
+  | joins      // a letter or a digit
+  | attaches   // an accent or a vowel sign, which belongs to the character before it
+  | alone      // a letter of a script without spaces, which is a word by itself
+  | invisible  // a soft hyphen or a joiner, which is passed over
+  | separates
+
+const zero_width_space = '\u{200b}'
+
+fn role(c: Char) -> Role {
+  if c == zero_width_space { return :separates }
+  if unicode.is_default_ignorable(c) { return :invisible }
+  match unicode.category(c) {
+    :nonspacing_mark | :spacing_mark | :enclosing_mark => :attaches
+    :uppercase_letter | :lowercase_letter | :titlecase_letter | :decimal_number => :joins
+    :modifier_letter | :other_letter | :letter_number => if is_unspaced(c) {
+      :alone
+    } else {
+      :joins
+    }
+    else => :separates
+  }
+}
+
+fn is_unspaced(c: Char) -> Bool {
+  unicode.script(c) is :han | :hiragana | :katakana | :thai | :lao | :khmer | :myanmar
+}
+
+// Returns the words of a text in order, in lower case and without accents.
+pub fn split(text: Str) -> List<Text> {
+  var found = List<Text>()
+  for chunk in text.words() {
+    if chunk.is_ascii() { add_ascii(edit found, chunk) } else { add_unicode(edit found, chunk) }
+  }
+
+  found
+}
+
+const ascii_word = ascii_set_where(c => c is 'a'..='z' | 'A'..='Z' | '0'..='9')
+const ascii_gap = ascii_set_where(c => c is not 'a'..='z' | 'A'..='Z' | '0'..='9')
+
+// A quicker `add_unicode`, for the text that most mail is made of.
+fn add_ascii(edit found: List<Text>, text: Str) {
+  var start = text.skip(0, ascii_gap)
+  while start < text.size {
+    end = text.skip(start, ascii_word)
+    found.push(text[start..end].lower_ascii())
+    start = text.skip(end, ascii_gap)
+  }
+}
+
+fn add_unicode(edit found: List<Text>, text: Str) {
+  var word = "", can_grow = true
+  for c in unicode.nfc(text).chars {
+    kind = role(c)
+    if kind is :separates | :alone or (kind is :joins and not can_grow) {
+      finish(edit found, edit word)
+      can_grow = kind is not :alone
+    }
+
+    if kind is :joins | :alone or (kind is :attaches and not word.is_empty()) { word.push_char(c) }
+  }
+
+  finish(edit found, edit word)
+}
+
+fn finish(edit found: List<Text>, edit word: Text) {
+  if word.is_empty() { return }
+  found.push(text_search.fold(unicode.fold_full(unicode.nfkc(word))))
+  word.clear()
+}

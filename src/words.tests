@@ -1,0 +1,25 @@
+test "punctuation and spaces separate words" {
+  expect split("Re: Q3 freight-budget,\r\n\tAnn's (draft)")
+    == ["re", "q3", "freight", "budget", "ann", "s", "draft"]
+  expect split("a\u{a0}b—c\u{200b}d 🙂 e™") == ["a", "b", "c", "d", "e"]
+  expect split(each("", " \n", "... ?!", "\u{301}")).is_empty()
+}
+
+test "case, accents and other ways to spell a word are ignored" {
+  expect split(each("CAFÉ", "cafe\u{301}", "ca\u{ad}fé", "ｃａｆｅ")) == ["cafe"]
+  expect split("Straße ﬁnal ΟΔΟΣ") == split("STRASSE final οδος")
+}
+
+test "a vowel sign stays in its word" { expect split("किताब घर") == ["किताब", "घर"] }
+
+test "each letter of a script without spaces is a word" {
+  expect split("Q3予算はok") == ["q3", "予", "算", "は", "ok"]
+}
+
+test "the quick path gives the general one's words" (bytes: List<u8>) {
+  text = bytes.map(byte => byte % 128).utf8_lossy()
+  var quick = List<Text>(), general = List<Text>()
+  add_ascii(edit quick, text)
+  add_unicode(edit general, text)
+  expect quick == general
+}

@@ -4,9 +4,12 @@
 - **Should a phrase run across the end of the subject, or across a quote that was left out?** The
   spec has positions rise by exactly one through a message's text, so today it does. The subject
   "Freight" and the body "Budget is ready" match the phrase "freight budget".
-- **Is "On … wrote:" left out when no quote follows it?** The spec says "their" line, so it's only
-  left out before a quote, or at the very end, where the quote was cut. Before the author's own
-  text, it's counted.
+- **Is "On … wrote:" left out when no quote follows it?** The spec says "their" line, so it's left
+  out before a quote, at the very end, where the quote was cut, or if it has a mail address in it.
+  "On Monday the auditor wrote:" before the author's own text is counted.
+- **What about a quote that isn't marked?** Outlook's is known by its heading (below). But unmarked
+  text after "On … wrote:", or in a forwarded message with another heading, can't be told from the
+  author's own, and is counted.
 - **What if an HTML part has a plain one beside it that isn't its alternative,** such as a mailing
   list's footer? Both are indexed, since the footer alone would lose the message.
 
@@ -20,3 +23,12 @@
 5. Indexing the same file twice leaves the same postings as indexing it once.
 6. A crash in the middle of an update loses nothing that was applied, and leaves an index that works.
 7. My mail is only ever read.
+
+## Other rules
+- A word is a run of letters and digits, so "Ann's" and "e-mail" are two words each. In Chinese,
+  Japanese, Thai, Lao, Khmer and Burmese, each letter is a word.
+- A line is quoted if it begins with `>`, after any spaces.
+- An "On … wrote:" line may be wrapped over three lines, if the first has a digit and doesn't end a
+  sentence. Only the English wording is known.
+- A part is quoted from "-----Original Message-----", or from a "From:" line that's directly above a
+  "Sent:" line, to its end.

@@ -1,0 +1,101 @@
+// Tells the lines that a message's author wrote from the ones that they quoted.
+import unicode
+
+const max_attribution_lines = 3  // Mail programs wrap a long "On … wrote:" line.
+
+// Returns the lines that the author wrote, in order.
+pub fn own_lines(lines: [Str]) -> List<Str> {
+  claim every line in result { not is_quoted(line) and not line.starts_with(">") }
+
+  own_line_numbers(lines).map(at => lines[at])
+}
+
+fn own_line_numbers(lines: [Str]) -> List<Size> {
+  claim every at in result { at < lines.size and not is_quoted(lines[at]) }
+  claim result.is_sorted()
+  claim every at in 0..history_start(lines) {
+    result.has(at) == (not is_quoted(lines[at]) and not is_attribution(lines, at))
+  }
+
+  claim every at in result { at < history_start(lines) }
+
+  var own = List<Size>()
+  for at in 0..history_start(lines) {
+    if not is_quoted(lines[at]) and not is_attribution(lines, at) { own.push(at) }
+  }
+
+  own
+}
+
+fn is_quoted(line: Str) -> Bool {
+  claim if line.starts_with(">") { result }
+
+  line.starts_with(">") or unicode.trim(line).starts_with(">")
+}
+
+// Outlook doesn't mark the lines that it quotes, but puts them at the end, under a heading. Returns
+// that heading's line, or the number of lines if there's none.
+fn history_start(lines: [Str]) -> Size {
+  claim result <= lines.size
+
+  for at, line in lines {
+    if line.trim_chars(rule_chars).equals_no_case_ascii("original message") and line.has('-') {
+      return at
+    }
+
+    if starts_field(line, "From:")
+        and lines.get(at + 1) is some(next)
+        and starts_field(next, "Sent:") {
+      return at
+    }
+  }
+
+  lines.size
+}
+
+const rule_chars = ascii_set("- \t")
+const bold_chars = ascii_set("* \t")  // Some programs show a bold "From:" as *From:*.
+
+fn starts_field(line: Str, name: Str) -> Bool { line.trim_chars(bold_chars).starts_with(name) }
+
+// Whether this line is an "On … wrote:" line, or a piece of one.
+fn is_attribution(lines: [Str], at: Size) -> Bool {
+  require at < lines.size
+
+  for back in 0..min(max_attribution_lines, at + 1) {
+    if attribution_size(lines[at - back..]) > back { return true }
+  }
+
+  false
+}
+
+// Returns how many of the first lines make up the "On … wrote:" line of a quote, or 0 if none do.
+fn attribution_size(lines: [Str]) -> Size {
+  size = wording_size(lines)
+  if size == 0 { return 0 }
+  has_address = lines[..size].any(line => line.has('@'))
+  next = lines[size..].first_where(line => not unicode.trim(line).is_empty()) else return size
+  if has_address or is_quoted(next) { size } else { 0 }
+}
+
+// Returns how many of the first lines read "On … wrote:" together, or 0 if none do.
+fn wording_size(lines: [Str]) -> Size {
+  claim result <= lines.size
+
+  first = unicode.trim(lines.first() else return 0)
+  if not first.starts_with("On ") { return 0 }
+  if first.ends_with("wrote:") { return 1 }
+
+  // The first piece of a wrapped one has a date, and isn't a sentence of the author's.
+  if not first.bytes.any(byte => byte.is_digit()) or ends_sentence(first) { return 0 }
+  for at in 1..min(max_attribution_lines, lines.size) {
+    line = unicode.trim(lines[at])
+    if line == "> wrote:" { return at + 1 }  // It was wrapped before the address's closing bracket.
+    if line.is_empty() or line.starts_with("On ") or is_quoted(line) { return 0 }
+    if line.ends_with("wrote:") { return at + 1 }
+  }
+
+  0
+}
+
+fn ends_sentence(line: Str) -> Bool { line.bytes.last() is some('.' | '!' | '?') }

@@ -32,3 +32,4 @@
   sentence. Only the English wording is known.
 - A part is quoted from "-----Original Message-----", or from a "From:" line that's directly above a
   "Sent:" line, to its end.
+- In HTML, every `<blockquote>` is a quote, and so is Yahoo's `<div class="yahoo_quoted">`.

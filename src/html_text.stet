@@ -1,0 +1,88 @@
+// Turns an HTML part into plain text. Its quotes are marked with ">", as a plain part's would be,
+// so that one rule decides what's quoted.
+import html
+import html/appearance
+
+// Tracks whether the text is inside an element of some kind, such as a quote.
+type Enclosure { name: Text = "", depth: Int = 0 }
+
+fn Enclosure.is_open(self) -> Bool { @depth > 0 }
+
+// Only elements with the outermost one's name are counted, since others often lack an end tag.
+fn Enclosure.enter(edit self, name: Str, is_of_kind: Bool) {
+  if is_of_kind and not @is_open() { @name = name }
+  if name == @name and (is_of_kind or @is_open()) { @depth += 1 }
+}
+
+fn Enclosure.leave(edit self, name: Str) {
+  if @is_open() and name == @name { @depth -= 1 }
+}
+
+fn is_quote(tag: html.Tag) -> Bool {
+  tag.name == "blockquote"
+    or (tag.name == "div" and (tag.get("class") else "").contains("yahoo_quoted"))
+}
+
+fn is_unseen(tag: html.Tag) -> Bool {
+  tag.name is "script" | "style" | "title" | "template"
+    and not (tag.foreign and tag.is_self_closing)
+}
+
+type Page {
+  text: Text = "",
+  quote: Enclosure = Enclosure {},
+  unseen: Enclosure = Enclosure {},
+  preformatted: Enclosure = Enclosure {},
+}
+
+fn Page.start_line(edit self) {
+  @text.add(if @quote.is_open() { "\n>" } else { "\n" })
+}
+
+// The edge of a block ends a line that has something on it, and doesn't add an empty one.
+fn Page.end_block(edit self) {
+  if @text.ends_with("\n") { _ = @text.pop() }
+  @start_line()
+}
+
+fn Page.add(edit self, text: Str) {
+  if @unseen.is_open() { return }
+  if not @preformatted.is_open() {
+    shown = if @text.ends_with("\n") { text.trim_start() } else { text }
+    @text.add(shown.replace("\n", " "))
+    return
+  }
+
+  for index, line in text.split('\n').list() {
+    if index > 0 { @start_line() }
+    @text.add(line)
+  }
+}
+
+pub fn to_plain(source: Str) -> Text {
+  var page = Page {}
+  for token in html.tokenizer(source) {
+    match token {
+      :start(tag) => {
+        page.quote.enter(tag.name, is_quote(tag))
+        page.unseen.enter(tag.name, is_unseen(tag))
+        page.preformatted.enter(tag.name, tag.name == "pre")
+        if tag.name == "br" {
+          page.start_line()
+        } else if appearance.separates_words(tag.name) {
+          page.end_block()
+        }
+      }
+      :end(name) => {
+        page.quote.leave(name)
+        page.unseen.leave(name)
+        page.preformatted.leave(name)
+        if appearance.separates_words(name) { page.end_block() }
+      }
+      :text(text) => page.add(text)
+      :comment(_) => {}
+    }
+  }
+
+  page.text
+}

@@ -1,0 +1,57 @@
+import ./quotes
+import ./words
+
+fn counted(source: Str) -> Text {
+  quotes.own_lines(to_plain(source).lines()).flat_map(line => words.split(line)).join(" ")
+}
+
+test "only the text that a reader sees is kept" {
+  expect counted("<title>T</title><style>p \{ top: 0 }</style><!-- note --><p class=x>caf&eacute;")
+    == "cafe"
+  expect counted("<script>let a = '<p>'</script><a href='/b'>link</a>") == "link"
+  expect counted("<svg><title/></svg>after") == "after"
+}
+
+test "blocks separate words, and formatting doesn't" {
+  expect counted("<p>fr<b>eight</b></p>one<br>two<td>three</td><td>four\r\nfive")
+    == "freight one two three four five"
+}
+
+test "a quote is left out, with its attribution" {
+  reply = """
+    <div>Yes.</div><div class="gmail_quote"><div>On Monday,
+    Ann &lt;<a href="mailto:a@b">a@b</a>&gt; wrote:<br></div>
+    <blockquote>Ship<p>it?<blockquote>Ready</blockquote>Soon<pre>a
+    b</pre></blockquote></div>Thanks
+    """
+  expect counted(reply) == "yes thanks"
+  expect counted(`Yes<div class="yahoo_quoted"><div>Ship</div>it?</div>Thanks`) == "yes thanks"
+  expect counted("Yes<div><b>From:</b> Ann<br>\n<b>Sent:</b> Monday</div>Ship it?") == "yes"
+  expect counted("Yes<div>From: Ann</div>\n  <div>Sent: Monday</div>Ship it?") == "yes"
+}
+
+test "lines that are marked by hand are quoted too" {
+  expect counted("Yes<br>&gt; Ship\nit?<pre>mine\n&gt; theirs\nmine</pre>") == "yes mine mine"
+}
+
+test "a quote that's never closed lasts to the end, and a stray end tag is ignored" {
+  expect counted("</blockquote>Yes<blockquote>Ship<div>it?</div>") == "yes"
+}
+
+table Piece        | source: Str {
+  paragraph        | "<p>"
+  line_break       | "<br>"
+  division         | "<div>"
+  division_end     | "</div>"
+  preformatted     | "<pre>"
+  preformatted_end | "</pre>"
+  inner_quote      | "<blockquote>theirs</blockquote>"
+  line_feed        | "\n"
+  carriage_return  | "&#13;"
+  word             | "theirs"
+}
+
+test "nothing inside a blockquote is counted" (pieces: List<Piece>) {
+  inside = pieces.map(piece => piece.source).join("")
+  expect counted("before<blockquote>{inside}</blockquote>after") == "before after"
+}

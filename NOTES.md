@@ -33,3 +33,6 @@
 - A part is quoted from "-----Original Message-----", or from a "From:" line that's directly above a
   "Sent:" line, to its end.
 - In HTML, every `<blockquote>` is a quote, and so is Yahoo's `<div class="yahoo_quoted">`.
+- A blank plain part counts as none. Attachments and attached messages aren't indexed.
+- A malformed message is logged, and indexed as far as it can be read. A date with no known zone is
+  taken as UTC.

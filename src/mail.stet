@@ -1,0 +1,63 @@
+// Decodes a mail file into what the index keeps of it.
+import zone
+import extra/mime
+import ./html_text
+import ./quotes
+import ./words
+
+pub data Mail {
+  date: Moment?,
+  sender: Text,
+  words: List<Text>,     // the counted words: the subject's, and then the body's
+  problems: List<Text>,  // how it's malformed, if it is
+}
+
+// Reads as much as it can of any input, as a mail viewer does.
+pub fn decode(file: [u8]) -> Mail {
+  (message, flaws) = mime.parse(file, mime.Limits {})
+  var problems = flaws.map(flaw => "{flaw}")
+  var counted = words.split(message.headers.get_text("subject") else "")
+  for text in body_texts(message, edit problems) {
+    for line in quotes.own_lines(text.lines()) { counted.append(words.split(line)) }
+  }
+
+  date = date_of(message.headers)
+  if date is none { problems.push("it has no valid date") }
+  sender = sender_of(message.headers)
+  if sender.is_empty() { problems.push("it has no sender") }
+  Mail { date, sender, words: counted, problems }
+}
+
+// Some programs send a blank plain part beside the HTML, which is as good as none.
+fn body_texts(message: mime.Part, edit problems: List<Text>) -> List<Text> {
+  texts = message.body_parts("text/plain").map(part => plain_text(part, edit problems))
+  if texts.any(text => not text.is_blank()) { return texts }
+  message.body_parts("text/html").map(part => plain_text(part, edit problems))
+}
+
+fn plain_text(part: mime.Part, edit problems: List<Text>) -> Text {
+  decoded = part.text_strict() catch e {
+    _ = problems.push_unique("{e}")
+    part.text_lossy()
+  }
+
+  text = decoded.replace("\r\n", "\n").replace("\r", "\n")
+  if part.headers.content_type() == "text/html" { html_text.to_plain(text) } else { text }
+}
+
+fn date_of(headers: mime.Headers) -> Moment? {
+  parsed = try zone.parse_email_date(try headers.get_text("date"))
+
+  // RFC 5322 says to take an unknown zone as UTC.
+  :unique(moment) = parsed.moment_in(zone.Zone.new_utc()) else panic("UTC's clocks never change")
+  moment
+}
+
+fn sender_of(headers: mime.Headers) -> Text {
+  field = headers.get("from") else return ""
+  mailboxes = mime.parse_mailboxes_lossy(field)
+  if mailboxes.is_empty() { return mime.decode_header_text(field) }
+  mailboxes
+    .map(box => if box.name.is_empty() { box.address } else { "{box.name} <{box.address}>" })
+    .join(", ")
+}

@@ -1,0 +1,67 @@
+import time
+
+const sent = "From: Ann Lee <ann@example.com>\nDate: Mon, 4 Jan 2027 10:00:00 +0100\n"
+
+fn counted(file: Str) -> Text { decode(file).words.join(" ") }
+
+fn multipart(kind: Str, parts: [Str]) -> Text {
+  bodies = parts.map(part => "--edge\nContent-Type: {part}\n").join("")
+  "{sent}Content-Type: multipart/{kind}; boundary=edge\n\n{bodies}--edge--\n"
+}
+
+test "the subject's words come first, and then the author's own" {
+  file = "{sent}Subject: Re: budget\n\nAgreed.\n\nOn Sunday, Bob wrote:\n> Cut it?\n\nAnn\n"
+  expect decode(file.replace("\n", each("\n", "\r\n"))) == Mail {
+    date: time.parse("2027-01-04T09:00:00Z"),
+    sender: "Ann Lee <ann@example.com>",
+    words: ["re", "budget", "agreed", "ann"],
+    problems: [],
+  }
+}
+
+test "encodings and charsets are decoded before words and quotes are looked for" {
+  expect counted("Subject: =?iso-8859-1?Q?caf=E9_?= =?utf-8?B?bWVudQ==?=\n\n") == "cafe menu"
+  expect counted("Content-Transfer-Encoding: base64\n\nbWluZQ0+IHRoZWlycwo=\n") == "mine"
+  latin =
+    "Content-Type: text/plain; charset=iso-8859-1\nContent-Transfer-Encoding: quoted-printable"
+  expect counted("{latin}\n\nna=EFve fre=\night\n=3E theirs, and=\n theirs\n") == "naive freight"
+}
+
+test "the plain part is used, or else the HTML part's text" {
+  rich = "text/html\n\n<p>rich</p><blockquote>theirs</blockquote>"
+  expect counted(multipart("alternative", ["text/plain\n\nplain", rich])) == "plain"
+  expect counted(multipart("alternative", ["text/plain\n\n> theirs", rich])) == ""
+  expect counted(multipart("alternative", ["text/plain\n\n ", rich])) == "rich"
+  expect counted(multipart("alternative", [rich])) == "rich"
+  expect counted(multipart("mixed", [rich, "text/plain\n\nfooter"])) == "rich footer"
+  expect counted("Content-Type: {rich}") == "rich"
+}
+
+test "attachments and attached messages aren't counted" {
+  attached = each(
+    "text/plain\nContent-Disposition: attachment; filename=a.txt\n\nfile",
+    "application/pdf\n\nfile",
+    "message/rfc822\n\nSubject: theirs\n\ntheirs",
+  )
+  expect counted(multipart("mixed", ["text/plain\n\nmine", attached])) == "mine"
+}
+
+test "a malformed message is read as far as it can be, and its problems are listed" {
+  cut = decode(multipart("mixed", ["text/plain\n\nhalf a"]).trim_suffix("--edge--\n"))
+  expect cut.words == ["half", "a"] and cut.problems.size == 1
+
+  bare = decode("Date: soon\n\nhello")
+  expect bare.words == ["hello"] and bare.date is none
+  expect bare.problems == ["it has no valid date", "it has no sender"]
+}
+
+test "a date with no zone is taken as UTC, and a sender needs no name" {
+  mail = decode("From: ann@example.com\nDate: 4 Jan 2027 10:00\n\n")
+  expect mail.date == time.parse("2027-01-04T10:00:00Z") and mail.sender == "ann@example.com"
+}
+
+test "a damaged message can still be decoded" (position: u16, junk: List<u8>) {
+  file = multipart("alternative", ["text/plain\n\n ", "text/html\n\n<p>caf&eacute;</p>"])
+  at = Int(position) % file.size
+  _ = decode(concat([file.bytes[..at], junk, file.bytes[at..]]))
+}

@@ -36,3 +36,5 @@
 - A blank plain part counts as none. Attachments and attached messages aren't indexed.
 - A malformed message is logged, and indexed as far as it can be read. A date with no known zone is
   taken as UTC.
+- Neighboring words are 1 apart. Between phrases, the distance is from the end of one to the start
+  of the other, and they can't overlap, so a word isn't near itself.

@@ -1,0 +1,50 @@
+import system { FakeDisk }
+
+with Fs, Disk, FileInfo, FileControl = FakeDisk.new()
+
+fn message(number: Int) -> Message {
+  stamp = Stamp { size: number, modified: system.FileTime.from_seconds(number), inode: number }
+  Message { path: "/mail/cur/{number}", stamp, date: none, sender: "ann", word_count: 1 }
+}
+
+fn word(number: Int) -> Text { "w{number.zero_pad(4)}" }
+
+// Every hundredth word needs more than a page.
+fn postings_of(number: Int) -> List<u8> {
+  List.filled(if number % 100 == 50 { word_page_bytes + 1 } else { 500 }, u8(number % 256))
+}
+
+fn write(count: Size) {
+  var writer = Writer.create("segment")
+  for number in 0..count { expect writer.add_message(message(number)) == number }
+  for number in 0..count { writer.add_word(word(number), postings_of(number)) }
+  expect writer.finish() == count
+}
+
+test "messages and words are found on whichever page they are" {
+  count = each(0, 1, 64, 65, 200)
+  write(count)
+  segment = Segment.open("segment")
+  expect segment.size() == count
+  slots = List.filled_by(count, slot => Slot(slot))
+  expect segment.messages(slots) == slots.map(slot => message(slot))
+  for number in 0..count { expect segment.postings(word(number)) == postings_of(number) }
+  for absent in ["", "a", "w0000x", "z"] { expect segment.postings(absent).is_empty() }
+}
+
+fn read_everything() {
+  segment = Segment.open("segment")
+  _ = segment.messages([0])
+  _ = segment.postings(word(0))
+}
+
+test "a changed or missing byte is noticed, wherever it is" {
+  write(1)
+  whole = copy Fs.files["segment"]
+  for at in 0..whole.size {
+    Fs.files["segment"] = concat([whole[..at], [whole[at] ^ 1], whole[at + 1..]])
+    expect read_everything() fails Damaged {}
+    Fs.files["segment"] = copy whole[..at]
+    expect read_everything() fails Damaged {}
+  }
+}

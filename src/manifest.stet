@@ -21,6 +21,10 @@ pub data Contents { size: Size, removed: Set<Slot> }
 
 pub fn Contents.is_live(self, slot: Slot) -> Bool { slot < @size and not @removed.has(slot) }
 
+pub fn Contents.live_slots(self) -> List<Slot> {
+  List.filled_by(@size, slot => Slot(slot)).filter(slot => @is_live(slot))
+}
+
 pub type Manifest {
   pub readonly segments: Map<SegmentNumber, Contents> = Map(),
   pub readonly next_number: Int = 0,  // No number is used twice, since a search may still hold it.

@@ -1,0 +1,81 @@
+import error
+import system { FakeDisk, FakeLog }
+import ./postings
+import ./samples { draft_of }
+
+with Fs, Disk, FileInfo, FileControl = FakeDisk.new(), Log = FakeLog.new()
+
+// Returns the live postings of a word, as they are on disk.
+fn Index.postings_of(self, word: Str) -> List<Text> {
+  var found = List<Text>()
+  for number, contents in @manifest.segments {
+    stored = Segment.open(segment_path(@folder, number))
+    bytes = stored.postings(word)
+    for posting in postings.read(bytes).filter(posting => contents.is_live(posting.slot)) {
+      found.push("{stored.messages([posting.slot])[0].path} {postings.unpack(posting.packed).list}")
+    }
+  }
+
+  found.sorted()
+}
+
+fn segment_files() -> List<Text> {
+  io.list_names("index").filter(name => name.starts_with(segment_prefix))
+}
+
+test "positions run on from the subject through the body, and quotes get none" {
+  var index = Index.open("index")
+  index.update(
+    draft_of([("a", "Subject: one two\n\nthree\nOn Monday, Ann wrote:\n> one\nfour one")]),
+    [],
+  )
+  expect ["one", "two", "three", "four"].flat_map(word => index.postings_of(word))
+    == ["a [0, 4]", "a [1]", "a [2]", "a [3]"]
+  expect index.postings_of(each("on", "ann", "wrote")).is_empty()
+}
+
+test "indexing a file twice leaves the same postings as indexing it once" (text: Text) {
+  file = "\nword {text}"
+  var once = Index.open("once"), twice = Index.open("twice")
+  once.update(draft_of([("a", file), ("b", "\nword")]), [])
+  twice.update(draft_of([("a", file), ("b", "\nword")]), [])
+  twice.update(draft_of([("a", file)]), [])
+  for word in draft_of([("a", file)]).sorted_words() {
+    expect twice.postings_of(word) == once.postings_of(word)
+  }
+}
+
+test "what was applied is there after a power loss" {
+  var index = Index.open("index")
+  index.update(draft_of([("a", "\nword"), ("b", "\nword"), ("c", "\nword")]), [])
+  index.update(draft_of([("b", "\nnew word")]), ["a", "unknown"])
+  files = copy index.files
+  Disk.restart(each(0..10))
+  reopened = Index.open("index")
+  expect reopened.files == files and reopened.postings_of("word") == ["b [1]", "c [0]"]
+}
+
+test "an update that the disk refuses changes nothing, and can be tried again" {
+  var index = Index.open("index")
+  index.update(draft_of([("a", "\nword")]), [])
+  Fs.failing_changes = [each(0..12)]
+  index.update(draft_of([("b", "\nword")]), ["a"]) catch _ {
+    expect index.files.keys() == ["a"] and index.postings_of("word") == ["a [0]"]
+    index.update(draft_of([("b", "\nword")]), ["a"])
+  }
+
+  Fs.failing_changes = []
+  Disk.restart(0)
+  expect Index.open("index").postings_of("word") == ["b [0]"]
+}
+
+test "a segment that a crash left behind is removed, and other files are left alone" {
+  for name in ["segment-0", "segment-notes", "notes"] { Fs.files["index/{name}"] = [] }
+  _ = Index.open("index")
+  expect segment_files() == ["segment-notes"] and Fs.files.has("index/notes")
+}
+
+test "an index can't be opened for changes twice" {
+  _first = Index.open("index")
+  expect Index.open("index") fails error.Error { cause: :busy, .. }
+}

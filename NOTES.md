@@ -38,3 +38,5 @@
   taken as UTC.
 - Neighboring words are 1 apart. Between phrases, the distance is from the end of one to the start
   of the other, and they can't overlap, so a word isn't near itself.
+- Matches are ranked by BM25, against the average length of the matching messages. Ties go to the
+  newest, and then by path. A message with no date counts as the oldest.

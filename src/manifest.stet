@@ -21,6 +21,8 @@ pub data Contents { size: Size, removed: Set<Slot> }
 
 pub fn Contents.is_live(self, slot: Slot) -> Bool { slot < @size and not @removed.has(slot) }
 
+pub fn Contents.live_count(self) -> Int { @size - @removed.size }
+
 pub fn Contents.live_slots(self) -> List<Slot> {
   List.filled_by(@size, slot => Slot(slot)).filter(slot => @is_live(slot))
 }

@@ -1,0 +1,41 @@
+// Puts the messages that match a query in order, by the BM25 formula.
+import ./segment { Message }
+
+// A matching message, and how many times each of the query's clauses matches in it.
+pub data Hit { message: Message, counts: List<Size> }
+
+// These are BM25's usual k1 and b.
+const saturation = 1.2
+const length_weight = 0.75
+
+// Returns the best match first, and among equals the newest. `frequencies` says how many of the
+// index's `total` messages each clause matches.
+pub fn rank(take hits: List<Hit>, frequencies: [Int], total: Int) -> List<Message> {
+  rarities = frequencies.map(n => (1.0 + (F64(total - n) + 0.5) / (F64(n) + 0.5)).ln())
+  average_length = hits.sum(hit => F64(hit.message.word_count)) / F64(hits.size)
+  var scored = List<(F64, Message)>()
+  for hit in take hits {
+    scored.push((score(hit, rarities, average_length), hit.message))
+  }
+
+  scored.sort_by(((points, message)) => (-points, age(message), message.path[..]))
+
+  var ranked = List<Message>()
+  for (_, message) in take scored { ranked.push(message) }
+  ranked
+}
+
+fn score(hit: Hit, rarities: [F64], average_length: F64) -> F64 {
+  length = 1.0 - length_weight + length_weight * F64(hit.message.word_count) / average_length
+  var points = 0.0
+  for clause, count in hit.counts {
+    points += rarities[clause] * F64(count) / (F64(count) + saturation * length)
+  }
+
+  points
+}
+
+// A message with no date is older than any other.
+fn age(message: Message) -> Int {
+  if message.date is some(date) { -date.seconds() } else { Int.max_value() }
+}

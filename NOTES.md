@@ -40,3 +40,6 @@
   of the other, and they can't overlap, so a word isn't near itself.
 - Matches are ranked by BM25, against the average length of the matching messages. Ties go to the
   newest, and then by path. A message with no date counts as the oldest.
+- A message is a regular file, not named with a leading dot, directly in a folder called cur or new.
+  Links below the named folders aren't followed. Flags in a file's name, such as T, are ignored.
+- A folder that can't be read is logged, and keeps the messages that it had in the index.

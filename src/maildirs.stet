@@ -1,0 +1,125 @@
+// Looks at the mail folders, to learn which messages are there now.
+import io
+import logging
+import ./segment { Stamp }
+
+// A folder that the user named, with any number of maildirs at or below it.
+pub type Root {
+  pub readonly path: Path,
+  name: Text,  // its absolute path, with no links and no slash at the end
+}
+
+pub fn Root.open(path: Path) -> Root {
+  _ = io.Folder.open_to_read(path)
+  Root { path, name: io.real_path(path).trim_suffix("/") }
+}
+
+// A message is known by its absolute path, so that a search works from any folder.
+fn Root.name_of(self, below: Str) -> Text {
+  if below.is_empty() { @name } else { "{@name}/{below}" }
+}
+
+// A maildir keeps its messages in cur/ and new/. Those in tmp/ are still being delivered.
+pub fn is_message(path: Str) -> Bool {
+  (folder, some(name)) = path.cut_last('/') else return false
+  (folder.ends_with("/cur") or folder.ends_with("/new")) and not name.starts_with(".")
+}
+
+pub data MailFile { name: Text, path: Path, stamp: Stamp }
+
+// What was seen in the places that were looked at.
+pub type Survey {
+  pub readonly present: Map<Text, MailFile> = Map(),
+  pub readonly failures: Map<Text, io.Error> = Map(),  // the places that couldn't be looked at
+  files: Set<Text> = Set(),
+  folders: Set<Text> = Set(),
+}
+
+pub fn Survey.new() -> Survey { Survey {} }
+
+// Looks at all the roots. Nothing outside them counts as present.
+pub fn Survey.of_everything(roots: [Root]) -> Survey {
+  var survey = Survey { folders: Set.of([""]) }
+  for root in roots { survey.look_at_folder(root, "") }
+  survey
+}
+
+pub fn Survey.look_at_file(edit self, root: Root, below: Str) {
+  name = root.name_of(below)
+  if not is_message(name) { return }
+  _ = @files.add(name)
+  path = path_in(root, below)
+  stat = io.stat_no_follow(path) catch e {
+    @note_failure(name, e)
+    return
+  }
+
+  if stat is some(found) { @note(name, path, found) }
+}
+
+pub fn Survey.look_at_folder(edit self, root: Root, below: Str) {
+  name = root.name_of(below)
+  _ = @folders.add(name)
+  var unreadable = List<(Text, io.Error)>()
+  entries = io.walk(
+    path_in(root, below),
+    _ => true,
+    (inner, e) => unreadable.push(("{name}/{inner}", e)),
+  ) catch e {
+    @note_failure(name, e)
+    return
+  }
+
+  for (inner, e) in unreadable { @note_failure(inner, e) }
+  for entry in entries { @note("{name}/{entry.name}", entry.path, entry.stat) }
+}
+
+fn path_in(root: Root, below: Str) -> Path {
+  if below.is_empty() { return root.path }
+  root.path.inside(below) else panic("the system names only what's below the root")
+}
+
+fn Survey.note(edit self, name: Str, path: Path, stat: io.Stat) {
+  if stat.kind is :folder or not is_message(name) { return }
+  if stat.kind is not :file {
+    logging.warn("skipped what isn't a regular file", [("path", "{name}")])
+    return
+  }
+
+  stamp = Stamp { size: stat.size, modified: stat.modified, inode: stat.inode }
+  @present[name] = MailFile { name, path, stamp }
+}
+
+pub fn means_absent(e: io.Error) -> Bool { e.reason is :missing | :not_folder }
+
+fn Survey.note_failure(edit self, name: Str, e: io.Error) {
+  if means_absent(e) { return }
+  logging.warn("skipped what can't be read", [("path", "{name}"), ("reason", "{e.reason}")])
+  @failures[name] = e
+}
+
+// Returns the indexed files that are known to be gone. One that couldn't be looked for isn't.
+pub fn Survey.gone<V>(self, indexed: Map<Text, V>) -> List<Text> {
+  suspects = if @folders.is_empty() {
+    @files.keys().filter(name => indexed.has(name))
+  } else {
+    indexed.filter_map((name, _) => if @present.has(name) { none } else { some(copy name) })
+  }
+
+  suspects.filter(name => {
+    was_looked_for = @files.has(name) or is_at_or_below(name, folder => @folders.has(folder))
+    was_looked_for
+      and not @present.has(name)
+      and not is_at_or_below(name, place => @failures.has(place))
+  })
+}
+
+fn is_at_or_below(name: Str, is_listed: fn(Str) -> Bool) -> Bool {
+  var place = name
+  while not is_listed(place) {
+    (parent, some(_)) = place.cut_last('/') else return false
+    place = parent
+  }
+
+  true
+}

@@ -43,3 +43,5 @@
 - A message is a regular file, not named with a leading dot, directly in a folder called cur or new.
   Links below the named folders aren't followed. Flags in a file's name, such as T, are ignored.
 - A folder that can't be read is logged, and keeps the messages that it had in the index.
+- A file is read again when its size, time or inode changes. If it then can't be read, it leaves the
+  index.

@@ -92,9 +92,13 @@ fn Survey.note(edit self, name: Str, path: Path, stat: io.Stat) {
 
 pub fn means_absent(e: io.Error) -> Bool { e.reason is :missing | :not_folder }
 
+pub fn log_unreadable(name: Str, e: io.Error) {
+  logging.warn("skipped what can't be read", [("path", "{name}"), ("reason", "{e.reason}")])
+}
+
 fn Survey.note_failure(edit self, name: Str, e: io.Error) {
   if means_absent(e) { return }
-  logging.warn("skipped what can't be read", [("path", "{name}"), ("reason", "{e.reason}")])
+  log_unreadable(name, e)
   @failures[name] = e
 }
 

@@ -1,0 +1,67 @@
+import system { FakeDisk, FakeLog }
+import ./maildirs { Root }
+import ./query
+import ./search
+
+with Fs, Disk, FileInfo, FileControl = FakeDisk.new(), Log = FakeLog.new()
+
+fn deliver(name: Str, body: Str) {
+  Fs.write_file("mail/{name}", "From: ann@example.com\nDate: 4 Jan 2027 10:00 UT\n\n{body}")
+}
+
+fn catch_up(edit index: Index, max_batch_bytes: Int = batch_bytes) -> Skipped {
+  apply(edit index, Survey.of_everything([Root.open("mail")]), max_batch_bytes)
+}
+
+fn found(phrase: Str) -> Text {
+  paths = search.run("index", query.parse([phrase])).map(message => message.path)
+  paths.sorted().join(" ").replace("/here/mail/", "")
+}
+
+test "files that appear, move, change and disappear are followed" {
+  limit = each(1, 2200, batch_bytes)
+  var index = Index.open("index")
+  for name in ["1", "2", "3", "4"] { deliver("new/{name}", "first") }
+  expect catch_up(edit index, limit) == Skipped {}
+  expect found("first") == "new/1 new/2 new/3 new/4"
+
+  io.make_folders("mail/cur")
+  io.rename("mail/new/1", "mail/cur/1:2,S")
+  io.remove("mail/new/2")
+  deliver("new/3", "second")
+  expect catch_up(edit index, limit) == Skipped {}
+  expect found("first") == "cur/1:2,S new/4" and found("second") == "new/3"
+}
+
+test "when nothing has changed, nothing is written" {
+  var index = Index.open("index")
+  deliver("new/1", "word")
+  _ = catch_up(edit index)
+  before = Fs.changes_tried
+  _ = catch_up(edit index)
+  expect Fs.changes_tried == before
+  expect Log.lines.filter(line => line.starts_with("info"))
+    == ["info: updated the index indexed=1 removed=0 waiting=0 total=1"]
+}
+
+test "a file that can't be read is logged and skipped, and a malformed one is logged and indexed" {
+  var index = Index.open("index")
+  deliver("new/locked", "word")
+  _ = catch_up(edit index)
+  deliver("new/locked", "changed")
+  Fs.write_file("mail/new/bare", "word")
+  survey = Survey.of_everything([Root.open("mail")])
+  Fs.denied = ["mail/new/locked"]
+  expect apply(edit index, survey) == Skipped { count: 1 }
+  expect found("word") == "new/bare"
+  expect Log.lines.any(line => line.contains("can't be read") and line.contains("new/locked"))
+  expect Log.lines.any(line => line.contains("malformed") and line.contains("new/bare"))
+}
+
+test "a file that disappears before it's read is passed over" {
+  var index = Index.open("index")
+  deliver("new/1", "word")
+  survey = Survey.of_everything([Root.open("mail")])
+  io.remove("mail/new/1")
+  expect apply(edit index, survey) == Skipped {} and index.files.is_empty()
+}

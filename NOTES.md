@@ -45,3 +45,4 @@
 - A folder that can't be read is logged, and keeps the messages that it had in the index.
 - A file is read again when its size, time or inode changes. If it then can't be read, it leaves the
   index.
+- A removed message's words stay in the index's files, unseen, until its segment is next merged.

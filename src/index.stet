@@ -6,6 +6,7 @@ import io
 import server/wal
 import ./draft { Draft }
 import ./manifest { Manifest, NewSegment, Place, SegmentNumber, Update }
+import ./merging { FanIn }
 import ./segment { Message, Segment, Stamp }
 
 pub const log_name = "log"
@@ -75,13 +76,40 @@ pub fn Index.update(edit self, draft: Draft, gone: [Text]) {
   }
 }
 
+// Merges segments until there are few, and removes the old ones. No search's answer changes.
+pub fn Index.compact(edit self, fan_in: FanIn = 8) {
+  loop {
+    @remove_unused_files()
+    @merge(merging.choose(@manifest, fan_in) else return)
+  }
+}
+
+fn Index.merge(edit self, numbers: [SegmentNumber]) {
+  if numbers.all(number => @manifest.segments[number].live_count() == 0) {
+    return @commit(Update { dropped: numbers })
+  }
+
+  folder = @folder
+  sources = numbers.map(number => (segment_path(folder, number), @manifest.segments[number]))
+  var paths = List<Text>()
+  added = @write_segment((edit writer) => { paths = merging.merge(sources, edit writer) })
+  @commit(Update { added, dropped: numbers })
+  for slot, path in paths { @files[path].place = Place { segment: added.number, slot } }
+}
+
 fn Index.write_segment<E>(edit self, fill: fn(edit segment.Writer) fails E) -> NewSegment {
   number = @next_number
   @next_number += 1
   path = segment_path(@folder, number)
   var writer = segment.Writer.create(path)
-  fill(edit writer)
-  size = writer.finish()
+  size = {
+    fill(edit writer)
+    writer.finish()
+  } catch e {
+    io.remove(path) catch _ {}  // The disk may be full. If this fails too, a later sweep gets it.
+    fail e
+  }
+
   io.sync_parent(path)
   NewSegment { number, size }
 }
@@ -96,7 +124,7 @@ fn Index.commit(edit self, update: Update) {
 }
 
 // Removes the segments that are no longer needed, or that an update didn't finish.
-pub fn Index.remove_unused_files(edit self) {
+fn Index.remove_unused_files(edit self) {
   // Until the log is repaired, a restart might replay a record that needs one of them.
   if not @log.repair() { return }
   for name in io.list_names(@folder) {

@@ -79,3 +79,48 @@ test "an index can't be opened for changes twice" {
   _first = Index.open("index")
   expect Index.open("index") fails error.Error { cause: :busy, .. }
 }
+
+test "many small updates leave few segments, and the same postings" {
+  var index = Index.open("index")
+  for number in 0..70 {
+    index.update(draft_of([("{number.zero_pad(2)}", "\nword w{number} word")]), [])
+    index.compact()
+  }
+
+  expect segment_files().size == 7  // 70 is 64 + 6 × 1.
+  expect index.postings_of("word") == List.filled_by(70, number => "{number.zero_pad(2)} [0, 2]")
+  expect index.postings_of("w9") == ["09 [1]"]
+}
+
+test "a merge keeps the words of every page, and drops those of removed messages" {
+  odd = List.filled_by(4000, n => "w{2 * n + 1}").join(" ")
+  every_third = List.filled_by(4000, n => "w{3 * n}").join(" ")
+  var index = Index.open("index")
+  index.update(draft_of([("gone", "\nsecret"), ("a", "\n{odd}"), ("b", "")]), [])
+  index.update(draft_of([("c", "\n{every_third}"), ("d", "")]), ["gone"])
+  index.compact(2)
+  expect segment_files() == ["segment-2"] and not Fs.files["index/segment-2"].contains("secret")
+  for n in 0..12_000 by 499 {
+    in_a: List<Text> = if n % 2 == 1 and n < 8000 { ["a [{n / 2}]"] } else { [] }
+    in_c: List<Text> = if n % 3 == 0 { ["c [{n / 3}]"] } else { [] }
+    expect index.postings_of("w{n}") == in_a + in_c
+  }
+
+  index.update(Draft(), ["a", "b", "c", "d"])
+  index.compact()
+  expect segment_files().is_empty()
+}
+
+test "the log stays short, and its checkpoints lose nothing" {
+  var index = Index.open("index")
+  index.log.set_checkpoint_size(1)
+  for number in 0..50 {
+    index.update(draft_of([("{number % 3}", "\nword")]), [])
+    index.compact(2)
+  }
+
+  files = copy index.files
+  expect Fs.files["index/log.0"].trim_chars("\0").size < 2000
+  Disk.restart(each(0..4))
+  expect Index.open("index").files == files
+}

@@ -30,10 +30,10 @@ pub fn apply(edit index: Index, survey: Survey, max_batch_bytes: Int = batch_byt
   for _, e in survey.failures { skipped.add(e) }
   var gone = survey.gone(index.files)
   stale = survey.present.values().filter(file => index.files.get(file.name)?.stamp != file.stamp)
-  if stale.is_empty() and gone.is_empty() { return skipped }
 
+  index.compact()  // A crash may have cut the last merge short.
   var done = 0
-  loop {
+  while done < stale.size or not gone.is_empty() {
     batch = first_batch(stale[done..], max_batch_bytes)
     gathered = read_batch(batch, edit skipped)
 
@@ -53,8 +53,10 @@ pub fn apply(edit index: Index, survey: Survey, max_batch_bytes: Int = batch_byt
       ("total", index.files.size),
     ])
     gone.clear()
-    if done == stale.size { return skipped }
+    index.compact()
   }
+
+  skipped
 }
 
 fn first_batch(files: [MailFile], max_bytes: Int) -> [MailFile] {

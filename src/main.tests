@@ -79,6 +79,7 @@ test "a bad query, a missing index and a damaged one are each explained" with sc
   })
 }
 
+// The next update adds a segment, removes half of the old one, and so also rewrites that.
 fn change_the_mail() {
   remove_file("mail/new/2")
   write_file("mail/cur/2:2,S", reply)

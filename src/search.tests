@@ -56,7 +56,7 @@ test "a missing segment is reported as damage, and not passed over" {
 type Word = a | b | c
 type Line { is_quoted: Bool, words: List<Word> }
 type File = one | two | three
-type Step = write(File, List<Line>) | remove(File) | restart
+type Step = write(File, List<Line>) | remove(File) | compact | restart
 
 fn spelled(words: [Word]) -> Text { words.map(word => word.name).join(" ") }
 
@@ -74,6 +74,7 @@ fn play(steps: [Step]) -> Map<Text, List<Word>> {
         opened.update(draft_of([]), [file.name])
         _ = model.swap_remove(file.name)
       }
+      :compact => opened.compact(2)
       :restart => {
         Disk.restart(steps.size)
         opened = Index.open("index")

@@ -14,7 +14,7 @@ pub data Stamp { size: Int, modified: system.FileTime, inode: Int }
 
 pub data Message { path: Text, stamp: Stamp, date: Moment?, sender: Text, word_count: Size }
 
-data Entry { word: Text, postings: List<u8> }
+pub data Entry { word: Text, postings: List<u8> }
 data Extent { start: Size, size: Size }
 
 data MessagePage is Bytes { messages: List<Message> }
@@ -142,6 +142,12 @@ pub fn Segment.postings(self, word: Str) -> List<u8> {
   }
 
   []
+}
+
+pub fn Segment.word_page_count(self) -> Size { @directory.word_pages.size }
+
+pub fn Segment.word_page(self, number: Size) -> List<Entry> {
+  @entries_at(@directory.word_pages[number].1)
 }
 
 fn Segment.entries_at(self, extent: Extent) -> List<Entry> {

@@ -1,0 +1,93 @@
+// Every update adds a segment, and every search opens them all. Merging keeps them few, and frees
+// the space of removed messages.
+import ./manifest { Contents, Manifest, SegmentNumber }
+import ./postings { Damaged, Slot }
+import ./segment { Entry, Segment }
+
+// How many segments of about one size are merged into one of the next size.
+pub type FanIn = Int where it >= 2
+
+// Returns the segments to merge next, or none if the index is in good shape.
+pub fn choose(manifest: Manifest, fan_in: FanIn) -> List<SegmentNumber>? {
+  var tiers = Map<Int, List<SegmentNumber>>()
+  for number, contents in manifest.segments {
+    if contents.removed.size >= contents.live_count() { return [number] }
+    edit peers = tiers.get_or_insert(tier(contents.live_count(), fan_in), [])
+    peers.push(number)
+    if peers.size == fan_in { return peers }
+  }
+
+  none
+}
+
+fn tier(message_count: Int, fan_in: FanIn) -> Int {
+  var rest = message_count, tier = 0
+  while rest >= fan_in {
+    rest /= fan_in
+    tier += 1
+  }
+
+  tier
+}
+
+// A segment that's being merged. Only one page of its words is in memory at a time.
+type Input {
+  segment: Segment,
+  new_slots: List<Slot?>,  // by old slot, with none for a removed message
+  next_page: Size = 0,
+  waiting: List<Entry> = [],  // the rest of the page, with the next word last
+}
+
+fn Input.refill(edit self) {
+  if not @waiting.is_empty() or @next_page == @segment.word_page_count() { return }
+  @waiting = @segment.word_page(@next_page)
+  @waiting.reverse()
+  @next_page += 1
+}
+
+// If `word` is next, passes its live postings on under their new slots.
+fn Input.pass_on(edit self, word: Str, edit merged: postings.Writer) {
+  if @waiting.last() is not some(entry) or entry.word != word { return }
+  taken = @waiting.pop() else panic("it has just been seen")
+  for posting in postings.read(taken.postings) {
+    new_slot = @new_slots.get(posting.slot) else fail Damaged {}
+    if new_slot is some(slot) { merged.add(slot, posting.packed) }
+  }
+
+  @refill()
+}
+
+// Writes the live messages of the sources as one segment, and returns their paths by slot.
+pub fn merge(sources: [(Path, Contents)], edit writer: segment.Writer) -> List<Text> {
+  var inputs = List<Input>(), paths = List<Text>()
+  for (path, contents) in sources {
+    source = Segment.open(path)
+    var new_slots = List<Slot?>.filled(contents.size, none)
+    slots = contents.live_slots()
+    for at, message in source.messages(slots) {
+      paths.push(message.path)
+      new_slots[slots[at]] = writer.add_message(message)
+    }
+
+    inputs.push(Input { segment: source, new_slots })
+  }
+
+  for edit input in inputs { input.refill() }
+  while next_word(inputs) is some(word) {
+    var merged = postings.Writer()
+    for edit input in inputs { input.pass_on(word, edit merged) }
+    if not merged.bytes.is_empty() { writer.add_word(word, merged.bytes) }
+  }
+
+  paths
+}
+
+fn next_word(inputs: [Input]) -> Text? {
+  var least: Str? = none
+  for input in inputs {
+    entry = input.waiting.last() else continue
+    if least is not some(word) or entry.word < word { least = entry.word }
+  }
+
+  copy (try least)
+}

@@ -46,3 +46,9 @@
 - A file is read again when its size, time or inode changes. If it then can't be read, it leaves the
   index.
 - A removed message's words stay in the index's files, unseen, until its segment is next merged.
+- `watch` waits 0.1 s for a burst of changes to settle. It tries again after a minute if the disk is
+  full, or a file couldn't be read for a reason other than its mode. Any other failure of the index
+  ends it.
+- A named folder has to exist at the start. If it's later moved away, its messages leave the index,
+  and it's looked for every 10 s. So is a folder that can't be watched, as when inotify's limit is
+  reached. Changes that Linux doesn't report, as on a network disk, are found at the next start.

@@ -29,7 +29,7 @@ pub fn apply(edit index: Index, survey: Survey, max_batch_bytes: Int = batch_byt
   var skipped = Skipped {}
   for _, e in survey.failures { skipped.add(e) }
   var gone = survey.gone(index.files)
-  stale = survey.present.values().filter(file => index.files.get(file.name)?.stamp != file.stamp)
+  stale = survey.stale(name => index.files.get(name)?.stamp)
 
   index.compact()  // A crash may have cut the last merge short.
   var done = 0

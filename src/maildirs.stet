@@ -31,6 +31,7 @@ pub data MailFile { name: Text, path: Path, stamp: Stamp }
 pub type Survey {
   pub readonly present: Map<Text, MailFile> = Map(),
   pub readonly failures: Map<Text, io.Error> = Map(),  // the places that couldn't be looked at
+  rewritten: Set<Text> = Set(),
   files: Set<Text> = Set(),
   folders: Set<Text> = Set(),
 }
@@ -55,6 +56,12 @@ pub fn Survey.look_at_file(edit self, root: Root, below: Str) {
   }
 
   if stat is some(found) { @note(name, path, found) }
+}
+
+// A file that's written twice within a tick of the disk's clock can keep its stamp.
+pub fn Survey.look_at_rewritten_file(edit self, root: Root, below: Str) {
+  _ = @rewritten.add(root.name_of(below))
+  @look_at_file(root, below)
 }
 
 pub fn Survey.look_at_folder(edit self, root: Root, below: Str) {
@@ -100,6 +107,13 @@ fn Survey.note_failure(edit self, name: Str, e: io.Error) {
   if means_absent(e) { return }
   log_unreadable(name, e)
   @failures[name] = e
+}
+
+// Returns the files that the index lacks, or has an older version of.
+pub fn Survey.stale(self, indexed_stamp: fn(Str) -> Stamp?) -> List<MailFile> {
+  @present.filter_map((name, file) => {
+    if indexed_stamp(name) != file.stamp or @rewritten.has(name) { some(copy file) } else { none }
+  })
 }
 
 // Returns the indexed files that are known to be gone. One that couldn't be looked for isn't.

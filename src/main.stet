@@ -1,3 +1,4 @@
+// mailsearch watch FOLDER...
 // mailsearch update FOLDER...
 // mailsearch search QUERY...
 import cli
@@ -14,6 +15,7 @@ import ./postings { Damaged }
 import ./query
 import ./search
 import ./segment { Message }
+import ./watcher
 
 // Finds phrases and nearby words in maildir folders, leaving out quoted replies.
 data Options {
@@ -22,6 +24,7 @@ data Options {
 }
 
 type Command =
+  | watch(folders: Folders)           // keep the index up to date until stopped
   | update(folders: Folders)          // bring the index up to date once
   | search(query: Arguments, Search)  // find a word, a "whole phrase", or invoice NEAR/5 overdue
 
@@ -41,6 +44,14 @@ fn index_folder(named: cli.File?) -> Path {
     else settings.path("XDG_DATA_HOME/mailsearch")
     else settings.path("HOME/.local/share/mailsearch")
     else fail settings.invalid("HOME", "it isn't set, so give --index")
+}
+
+// A signal simply ends the program, since the index has to survive that at any moment anyway.
+fn watch(folder: Path, folders: Folders) -> u8 {
+  roots = folders.map(each => Root.open(each.path()))
+  var index = Index.open(folder)
+  watcher.run(edit index, roots)
+  0
 }
 
 // Returns 1 if some mail couldn't be read.
@@ -71,6 +82,7 @@ fn line_for(message: Message) -> List<u8> {
 
 fn run(folder: Path, command: Command) -> u8 {
   match command {
+    :watch(folders) => watch(folder, folders)
     :update(folders) => update(folder, folders)
     :search(arguments, options) => print_matches(folder, arguments, options)
   }

@@ -1,0 +1,131 @@
+// Follows the mail folders, and updates the index as they change.
+//
+// An event only says where to look. What's there when it's looked at decides what the index gets,
+// so events that are late, repeated or out of order do no harm.
+import error
+import file_watch
+import io
+import logging
+import queue
+import system
+import tasks
+import unix
+import ./index { Index }
+import ./indexer
+import ./maildirs { Root, Survey }
+
+// Where to look. `root` is a position in the list of roots, and `below` a path within that root.
+type Notice =
+  | everything
+  | folder(root: Size, below: Text)
+  | file(root: Size, below: Text)
+  | rewritten_file(root: Size, below: Text)
+
+type Notices = concurrent fn(take queue.Request<Notice>) -> queue.Response<Notice>
+
+// If the queue fills up, events wait in the kernel, which says so if it has to drop any.
+const queue_size = 1 << 16
+const settle_time = 100ms  // lets a burst of changes, or a move's two halves, share one update
+const rewatch_delay = 10s
+const retry_delay = 1m
+
+// Runs until the program is stopped, or the index can't be used.
+pub fn run(edit index: Index, roots: [Root]) {
+  queue.Queue<Notice>.new(queue_size).with_handle(notices => {
+    tasks.cancel_when(
+      () => apply_notices(edit index, roots, notices),
+      () => {
+        _ = tasks.map_index(roots.size, at => follow(roots[at], at, notices))
+      },
+    )
+  })
+}
+
+fn apply_notices(edit index: Index, roots: [Root], notices: Notices) {
+  var retry_at: MonotonicTime? = none
+  loop {
+    patience = if retry_at is some(time) { time - Clock.monotonic() } else { forever }
+    _ = tasks.limit_waits(patience, () => queue.wait_for_item(notices))
+    if tasks.sleep(settle_time) is not :woke { return }
+
+    var batch = queue.drain(notices)
+    if retry_at is some(time) and time <= Clock.monotonic() {
+      batch.push(:everything)
+      retry_at = none
+    }
+
+    is_done = try_to_apply(edit index, survey_for(batch, roots))
+    if not is_done and retry_at is none { retry_at = Clock.monotonic() + retry_delay }
+  }
+}
+
+// Returns false if something was left undone that may work later.
+fn try_to_apply(edit index: Index, survey: Survey) -> Bool {
+  skipped = indexer.apply(edit index, survey) catch e {
+    if e is not io.Error { reason: :full, .. } | error.Error { cause: :full, .. } { fail e }
+    logging.error("the disk is full, so the index is behind until there's room")
+    return false
+  }
+
+  not skipped.is_worth_retrying
+}
+
+fn survey_for(notices: [Notice], roots: [Root]) -> Survey {
+  var survey = if notices.has(:everything) { Survey.of_everything(roots) } else { Survey() }
+  for notice in Set.of(notices) {
+    match notice {
+      :everything => {}
+      :folder(root, below) => survey.look_at_folder(roots[root], below)
+      :file(root, below) => survey.look_at_file(roots[root], below)
+      :rewritten_file(root, below) => survey.look_at_rewritten_file(roots[root], below)
+    }
+  }
+
+  survey
+}
+
+// While a root can't be watched, as when it has been moved away, it's looked at now and then.
+fn follow(root: Root, at: Size, notices: Notices) {
+  var first_look = Notice.everything, is_reported = false
+  loop {
+    {
+      // The watch comes first, so that nothing can change unseen between the look and the watch.
+      var watch = file_watch.watch_tree(root.path, [])
+      logging.info("watching", [("folder", "{root.path}")])
+      is_reported = false
+      _ = queue.put(notices, replace(edit first_look, :folder(at, "")))
+      while watch.next() is some(changes) {
+        for notice in changes.filter_map(change => notice_for(change, at)) {
+          _ = queue.put(notices, notice)
+        }
+      }
+    } catch e {
+      if not replace(edit is_reported, true) {
+        logging.warn("can't watch, and will keep trying", [
+          ("folder", "{root.path}"),
+          ("reason", "{e.reason}"),
+        ])
+      }
+
+      _ = queue.put(notices, replace(edit first_look, :folder(at, "")))
+    }
+
+    if tasks.sleep(rewatch_delay) is not :woke { return }
+  }
+}
+
+fn notice_for(change: unix.Change, root: Size) -> Notice? {
+  below = system.decode_file_name(change.name)
+  match change.kind {
+    :events_lost | :watch_ended => :folder(root, "")
+    :unreadable => :folder(root, below)
+    :written => none  // Its close will follow.
+    :closed_after_write => if change.was_listed { none } else { :rewritten_file(root, below) }
+    :created | :removed | :moved_away | :moved_here | :metadata_changed => if change.is_folder
+        or below.is_empty() {
+      :folder(root, below)
+    } else {
+      :file(root, below)
+    }
+  }
+}

@@ -10,20 +10,19 @@ import ./merging { FanIn }
 import ./segment { Message, Segment, Stamp }
 
 pub const log_name = "log"
-const segment_prefix = "segment-"
 const checkpoint_bytes = 64 << 10  // Every search replays the log, so it's kept short.
 
-pub fn segment_path(folder: Path, number: SegmentNumber) -> Path {
-  "{folder}/{segment_name(number)}"
-}
-
-fn segment_name(number: SegmentNumber) -> Text { "{segment_prefix}{number}" }
+// Another process has the index open for changes.
+pub data Busy {}
 
 pub data Indexed { place: Place, stamp: Stamp }
 
 // Only one process at a time can have an index open for changes.
 pub unique type Index {
-  folder: Path,
+  path: Path,
+  // It's held open, so that a new index that takes its name is out of this writer's reach.
+  folder: io.Folder,
+  lock: io.Lock,
   log: wal.BlockingLog,
   manifest: Manifest,
   pub readonly files: Map<Text, Indexed>,  // the live messages, by path
@@ -32,15 +31,26 @@ pub unique type Index {
 }
 
 // Creates the index if there's none.
-pub fn Index.open(folder: Path) -> Index {
-  io.make_private_folders(folder)
+pub fn Index.open(path: Path) -> Index {
+  io.make_private_folders(path)
+  folder = io.Folder.open_to_edit(path)
+  lock = folder.lock(0s) catch io.Error { reason: :busy, .. } { fail Busy {} }
   var manifest = Manifest()
-  var log = wal.open_blocking(folder, log_name, record => manifest.replay(record))
+  var log = wal.open_blocking(path, log_name, record => manifest.replay(record))
   log.set_checkpoint_size(checkpoint_bytes)
-  var index = Index { folder, log, manifest, files: Map(), next_number: manifest.next_number }
+  var index = Index {
+    path,
+    folder,
+    lock,
+    log,
+    manifest,
+    files: Map(),
+    next_number: manifest.next_number,
+  }
+
   for number, contents in manifest.segments {
     slots = contents.live_slots()
-    messages = Segment.open(segment_path(folder, number)).messages(slots)
+    messages = Segment.open(index.folder, number).messages(slots)
     for at, message in messages {
       index.note(message, Place { segment: number, slot: slots[at] })
     }
@@ -63,7 +73,7 @@ pub fn Index.update(edit self, draft: Draft, gone: [Text]) {
   added = if paths.is_empty() {
     none
   } else {
-    @write_segment((edit writer) => draft.write_to(edit writer))
+    @write_segment((_, edit writer) => draft.write_to(edit writer))
   }
 
   @commit(Update { added, removed })
@@ -89,28 +99,33 @@ fn Index.merge(edit self, numbers: [SegmentNumber]) {
     return @commit(Update { dropped: numbers })
   }
 
-  folder = @folder
-  sources = numbers.map(number => (segment_path(folder, number), @manifest.segments[number]))
+  sources = numbers.map(number => (number, @manifest.segments[number]))
   var paths = List<Text>()
-  added = @write_segment((edit writer) => { paths = merging.merge(sources, edit writer) })
+  added =
+    @write_segment((folder, edit writer) => { paths = merging.merge(folder, sources, edit writer) })
   @commit(Update { added, dropped: numbers })
   for slot, path in paths { @files[path].place = Place { segment: added.number, slot } }
 }
 
-fn Index.write_segment<E>(edit self, fill: fn(edit segment.Writer) fails E) -> NewSegment {
+fn Index.write_segment<E>(
+  edit self,
+  fill: fn(io.Folder, edit segment.Writer) fails E,
+) -> NewSegment {
   number = @next_number
   @next_number += 1
-  path = segment_path(@folder, number)
-  var writer = segment.Writer.create(path)
+  name = segment.file_name(number)
+  var writer = segment.Writer(@folder.create_new(name, replacing: none))
   size = {
-    fill(edit writer)
+    fill(@folder, edit writer)
     writer.finish()
   } catch e {
-    io.remove(path) catch _ {}  // The disk may be full. If this fails too, a later sweep gets it.
+    // The disk may be full. If this fails too, a later sweep gets it.
+    @folder.remove(name) catch _ {}
     fail e
   }
 
-  io.sync_parent(path)
+  // A handle is no more use once a sync through it has failed, so this takes a new one.
+  io.sync(@path)
   NewSegment { number, size }
 }
 
@@ -127,12 +142,8 @@ fn Index.commit(edit self, update: Update) {
 fn Index.remove_unused_files(edit self) {
   // Until the log is repaired, a restart might replay a record that needs one of them.
   if not @log.repair() { return }
-  for name in io.list_names(@folder) {
-    if name.strip_prefix(segment_prefix) is some(digits)
-        and digits.parse_digits(10) is some(parsed)
-        and SegmentNumber.of(parsed) is some(number)
-        and not @manifest.segments.has(number) {
-      io.remove(segment_path(@folder, number))
-    }
+  for name in @folder.list_names() {
+    number = segment.number_of(name) else continue
+    if not @manifest.segments.has(number) { @folder.remove(segment.file_name(number)) }
   }
 }

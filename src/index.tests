@@ -1,4 +1,3 @@
-import error
 import system { FakeDisk, FakeLog }
 import ./postings
 import ./samples { draft_of }
@@ -9,7 +8,7 @@ with Fs, Disk, FileInfo, FileControl = FakeDisk.new(), Log = FakeLog.new()
 fn Index.postings_of(self, word: Str) -> List<Text> {
   var found = List<Text>()
   for number, contents in @manifest.segments {
-    stored = Segment.open(segment_path(@folder, number))
+    stored = Segment.open(@folder, number)
     bytes = stored.postings(word)
     for posting in postings.read(bytes).filter(posting => contents.is_live(posting.slot)) {
       found.push("{stored.messages([posting.slot])[0].path} {postings.unpack(posting.packed).list}")
@@ -20,7 +19,7 @@ fn Index.postings_of(self, word: Str) -> List<Text> {
 }
 
 fn segment_files() -> List<Text> {
-  io.list_names("index").filter(name => name.starts_with(segment_prefix))
+  io.list_names("index").filter(name => name.starts_with("segment-"))
 }
 
 test "positions run on from the subject through the body, and quotes get none" {
@@ -77,7 +76,7 @@ test "a segment that a crash left behind is removed, and other files are left al
 
 test "an index can't be opened for changes twice" {
   _first = Index.open("index")
-  expect Index.open("index") fails error.Error { cause: :busy, .. }
+  expect Index.open("index") fails Busy {}
 }
 
 test "many small updates leave few segments, and the same postings" {
@@ -123,4 +122,21 @@ test "the log stays short, and its checkpoints lose nothing" {
   expect Fs.files["index/log.0"].trim_chars("\0").size < 2000
   Disk.restart(each(0..4))
   expect Index.open("index").files == files
+}
+
+test "if the index is removed and made again, its old writer can't harm the new one" {
+  var old_index = Index.open("index")
+  old_index.update(draft_of([("a", "\nword")]), [])
+  io.remove_tree("index")
+  var new_index = Index.open("index")
+  for path in ["b", "c"] { new_index.update(draft_of([(path, "\nword")]), []) }
+  old_index.compact() catch _ {}
+  expect old_index.update(draft_of([("d", "\nword")]), []) fails _
+  expect new_index.postings_of("word") == ["b [0]", "c [0]"]
+}
+
+test "an index whose files were removed is still held by its writer" {
+  _first = Index.open("index")
+  for name in io.list_names("index") { io.remove("index/{name}") }
+  expect Index.open("index") fails Busy {}
 }

@@ -8,7 +8,7 @@ import printf
 import settings
 import system
 import time
-import ./index { Index }
+import ./index { Busy, Index }
 import ./indexer
 import ./maildirs { Root, Survey }
 import ./postings { Damaged }
@@ -97,7 +97,7 @@ fn main() -> u8 {
       Damaged(_) | error.Error { cause: :damaged, .. } =>
         "mailsearch: the index in {folder} is damaged; remove it, and it will be rebuilt"
       error.Error { cause: :missing, .. } => "mailsearch: there's no index in {folder} yet"
-      error.Error { cause: :busy, .. } => "mailsearch: another mailsearch is updating {folder}"
+      Busy(_) => "mailsearch: another mailsearch is updating {folder}"
       error.Error(e) => "mailsearch: {e.detail()}"
       io.Error(e) => "mailsearch: {e}"
     })

@@ -1,5 +1,6 @@
 // Every update adds a segment, and every search opens them all. Merging keeps them few, and frees
 // the space of removed messages.
+import io
 import ./manifest { Contents, Manifest, SegmentNumber }
 import ./postings { Damaged, Slot }
 import ./segment { Entry, Segment }
@@ -58,10 +59,14 @@ fn Input.pass_on(edit self, word: Str, edit merged: postings.Writer) {
 }
 
 // Writes the live messages of the sources as one segment, and returns their paths by slot.
-pub fn merge(sources: [(Path, Contents)], edit writer: segment.Writer) -> List<Text> {
+pub fn merge(
+  folder: io.Folder,
+  sources: [(SegmentNumber, Contents)],
+  edit writer: segment.Writer,
+) -> List<Text> {
   var inputs = List<Input>(), paths = List<Text>()
-  for (path, contents) in sources {
-    source = Segment.open(path)
+  for (number, contents) in sources {
+    source = Segment.open(folder, number)
     var new_slots = List<Slot?>.filled(contents.size, none)
     slots = contents.live_slots()
     for at, message in source.messages(slots) {

@@ -44,13 +44,10 @@ fn open_sources(folder: Path) -> List<Source> {
 }
 
 fn open_all(folder: Path, manifest: Manifest) -> List<Source>? {
+  opened = io.Folder.open_to_read(folder)
   var sources = List<Source>()
   for number, contents in manifest.segments {
-    segment = Segment.open(
-      index.segment_path(folder, number)
-    ) catch io.Error { reason: :missing, .. } {
-      return none
-    }
+    segment = Segment.open(opened, number) catch io.Error { reason: :missing, .. } { return none }
 
     sources.push(Source { segment, contents })
   }

@@ -32,6 +32,15 @@ const checksum_bytes = 4
 const magic = "mailseg1"
 const trailer_bytes = 8 + magic.size
 
+const name_prefix = "segment-"
+
+pub fn file_name(number: Size) -> Text { "{name_prefix}{number}" }
+
+// Returns none if this isn't the name of a segment.
+pub fn number_of(name: Str) -> Size? {
+  Size.of(try (try name.strip_prefix(name_prefix)).parse_digits(10))
+}
+
 // Writes a new segment: its messages in the order of their slots, and its words in sorted order.
 pub type Writer {
   file: io.File,
@@ -42,7 +51,7 @@ pub type Writer {
   entry_bytes: Size = 0,
 }
 
-pub fn Writer.create(path: Path) -> Writer { Writer { file: io.create_new(path, replacing: none) } }
+pub fn Writer.new(take file: io.File) -> Writer { Writer { file } }
 
 pub fn Writer.add_message(edit self, take message: Message) -> Slot {
   @messages.push(message)
@@ -97,8 +106,8 @@ fn Writer.add_page(edit self, take page: List<u8>) -> Extent {
 // An open segment, which can still be read after its file has been removed.
 pub type Segment { file: io.File, directory: Directory }
 
-pub fn Segment.open(path: Path) -> Segment {
-  file = io.open(path)
+pub fn Segment.open(folder: io.Folder, number: Size) -> Segment {
+  file = folder.open(file_name(number))
   end = Size.of(file.size() - trailer_bytes) else fail Damaged {}
   trailer = file.read_exact(end, trailer_bytes) else fail Damaged {}
   if not trailer.ends_with(magic) { fail Damaged {} }

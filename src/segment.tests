@@ -15,7 +15,7 @@ fn postings_of(number: Int) -> List<u8> {
 }
 
 fn write(count: Size) {
-  var writer = Writer.create("segment")
+  var writer = Writer(io.create_new("segment-0", replacing: none))
   for number in 0..count { expect writer.add_message(message(number)) == number }
   for number in 0..count { writer.add_word(word(number), postings_of(number)) }
   expect writer.finish() == count
@@ -24,7 +24,7 @@ fn write(count: Size) {
 test "messages and words are found on whichever page they are" {
   count = each(0, 1, 64, 65, 200)
   write(count)
-  segment = Segment.open("segment")
+  segment = Segment.open(io.Folder.open_to_read("."), 0)
   expect segment.size() == count
   slots = List.filled_by(count, slot => Slot(slot))
   expect segment.messages(slots) == slots.map(slot => message(slot))
@@ -33,18 +33,18 @@ test "messages and words are found on whichever page they are" {
 }
 
 fn read_everything() {
-  segment = Segment.open("segment")
+  segment = Segment.open(io.Folder.open_to_read("."), 0)
   _ = segment.messages([0])
   _ = segment.postings(word(0))
 }
 
 test "a changed or missing byte is noticed, wherever it is" {
   write(1)
-  whole = copy Fs.files["segment"]
+  whole = copy Fs.files["segment-0"]
   for at in 0..whole.size {
-    Fs.files["segment"] = concat([whole[..at], [whole[at] ^ 1], whole[at + 1..]])
+    Fs.files["segment-0"] = concat([whole[..at], [whole[at] ^ 1], whole[at + 1..]])
     expect read_everything() fails Damaged {}
-    Fs.files["segment"] = copy whole[..at]
+    Fs.files["segment-0"] = copy whole[..at]
     expect read_everything() fails Damaged {}
   }
 }

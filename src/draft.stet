@@ -45,5 +45,7 @@ pub fn Draft.sorted_words(self) -> List<Text> {
 
 pub fn Draft.write_to(self, edit writer: segment.Writer) {
   for _, message in @messages { _ = writer.add_message(message) }
+
+  // allow(slow-guard): it compares two words.
   for word in @sorted_words() { writer.add_word(word, @words[word].bytes) }
 }

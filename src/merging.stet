@@ -81,6 +81,8 @@ pub fn merge(
   while next_word(inputs) is some(word) {
     var merged = postings.Writer()
     for edit input in inputs { input.pass_on(word, edit merged) }
+
+    // allow(slow-guard): it compares two words.
     if not merged.bytes.is_empty() { writer.add_word(word, merged.bytes) }
   }
 

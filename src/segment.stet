@@ -23,7 +23,7 @@ data WordPage is Bytes { entries: List<Entry> }
 data Directory is Bytes {
   message_count: Size,
   message_pages: List<Extent>,
-  word_pages: List<(Text, Extent)>,  // each with its first word
+  word_pages: List<(List<u8>, Extent)>,  // each with a `separator` from the page before
 }
 
 const messages_per_page = 64
@@ -49,6 +49,7 @@ pub type Writer {
   messages: List<Message> = [],
   entries: List<Entry> = [],
   entry_bytes: Size = 0,
+  last_saved_word: Text = "",
 }
 
 pub fn Writer.new(take file: io.File) -> Writer { Writer { file } }
@@ -91,8 +92,17 @@ fn Writer.end_word_page(edit self) {
   page = WordPage { entries: replace(edit @entries, []) }
   first = page.entries.first() else return
   extent = @add_page(bytes.encode(page))
-  @directory.word_pages.push((first.word, extent))
+  @directory.word_pages.push((separator(@last_saved_word, first.word), extent))
+  @last_saved_word = page.entries[page.entries.size - 1].word
   @entry_bytes = 0
+}
+
+// Returns the shortest start of `next` that sorts after `previous`. Every search reads the
+// directory, and a whole word may be megabytes of someone's pasted data.
+fn separator(previous: [u8], next: [u8]) -> List<u8> {
+  var common = 0
+  while common < min(previous.size, next.size) and previous[common] == next[common] { common += 1 }
+  copy next.first_items(common + 1)
 }
 
 fn Writer.add_page(edit self, take page: List<u8>) -> Extent {
@@ -145,7 +155,8 @@ pub fn Segment.messages(self, slots: [Slot]) -> List<Message> {
 // Returns a word's postings, which are empty if no message here has it.
 pub fn Segment.postings(self, word: Str) -> List<u8> {
   pages = @directory.word_pages
-  (_, extent) = pages.get(pages.partition_point(((first, _)) => first <= word) - 1) else return []
+  (_, extent) =
+    pages.get(pages.partition_point(((start, _)) => start[..] <= word.bytes) - 1) else return []
   for entry in take @entries_at(extent) {
     if entry.word == word { return entry.postings }
   }

@@ -48,3 +48,14 @@ test "a changed or missing byte is noticed, wherever it is" {
     expect read_everything() fails Damaged {}
   }
 }
+
+test "a long word is found, and doesn't swell the directory" {
+  long = "a".repeat(100_000)
+  sorted: List<Text> = ["a", long, "b{long}", "é{long}", "ê{long}"]
+  var writer = Writer(io.create_new("segment-0", replacing: none))
+  for at, each in sorted { writer.add_word(each, [u8(at)]) }
+  _ = writer.finish()
+  segment = Segment.open(io.Folder.open_to_read("."), 0)
+  for at, each in sorted { expect segment.postings(each) == [u8(at)] }
+  expect segment.word_page_count() == 5 and bytes.encode(segment.directory).size < 200
+}

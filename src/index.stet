@@ -70,6 +70,7 @@ pub fn Index.update(edit self, draft: Draft, gone: [Text]) {
   paths = draft.messages.keys()
   removed = (paths + gone).filter_map(path => @files.get(path)?.place)
   if removed.is_empty() and paths.is_empty() { return }
+  @remove_unused_files()  // An update that failed may have left one.
   added = if paths.is_empty() {
     none
   } else {

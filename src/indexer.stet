@@ -31,7 +31,8 @@ pub fn apply(edit index: Index, survey: Survey, max_batch_bytes: Int = batch_byt
   var gone = survey.gone(index.files)
   stale = survey.stale(name => index.files.get(name)?.stamp)
 
-  index.compact()  // A crash may have cut the last merge short.
+  // This finishes a merge that was cut short. Changes come first, as they need much less room.
+  if stale.is_empty() and gone.is_empty() { index.compact() }
   var done = 0
   while done < stale.size or not gone.is_empty() {
     batch = first_batch(stale[done..], max_batch_bytes)

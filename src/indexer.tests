@@ -65,3 +65,18 @@ test "a file that disappears before it's read is passed over" {
   io.remove("mail/new/1")
   expect apply(edit index, survey) == Skipped {} and index.files.is_empty()
 }
+
+test "a merge that there's no room for doesn't hold up a removal" {
+  var index = Index.open("index")
+  many_words = List.filled_by(5000, n => "w{n}").join(" ")
+  for name in ["1", "2", "3", "4"] { deliver("new/{name}", "word {many_words}") }
+  _ = catch_up(edit index)
+  for name in ["1", "2", "3"] {
+    io.remove("mail/new/{name}")
+    Fs.free_bytes = 10_000
+    _ = catch_up(edit index) catch io.Error { reason: :full, .. } { Skipped {} }
+    expect not found("word").contains(name)
+  }
+
+  expect io.list_names("index").filter(name => name.starts_with("segment")) == ["segment-0"]
+}

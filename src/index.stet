@@ -10,6 +10,7 @@ import ./merging { FanIn }
 import ./segment { Message, Segment, Stamp }
 
 pub const log_name = "log"
+const owner_only = 0x180           // the mode 600, since mail can be read back from a segment
 const checkpoint_bytes = 64 << 10  // Every search replays the log, so it's kept short.
 
 // Another process has the index open for changes.
@@ -115,7 +116,7 @@ fn Index.write_segment<E>(
   number = @next_number
   @next_number += 1
   name = segment.file_name(number)
-  var writer = segment.Writer(@folder.create_new(name, replacing: none))
+  var writer = segment.Writer(@folder.create_new(name, replacing: none, mode: owner_only))
   size = {
     fill(@folder, edit writer)
     writer.finish()

@@ -26,6 +26,7 @@ mkfifo mail/new/pipe
 finds mail/new/1 'quarterly freight budget'
 finds "$odd_name" invoice NEAR/5 overdue
 test "$(stat -c %a home/.local/share/mailsearch)" = 700
+test "$(stat -c %a home/.local/share/mailsearch/segment-0)" = 600
 
 rm mail/new/1
 "$PROGRAM" update mail work

@@ -68,6 +68,13 @@ fn Index.note(edit self, message: Message, place: Place) {
 // Removes the messages at the `gone` paths, and adds the draft's, each in place of any earlier one
 // with its path. If it fails, `files` still says what the index holds.
 pub fn Index.update(edit self, draft: Draft, gone: [Text]) {
+  // What the index had for a file that's gone, or that's indexed again, is no longer live.
+  claim if succeeds {
+    every path, known in old @files {
+      if gone.has(path) or draft.messages.has(path) { not @manifest.is_live(known.place) }
+    }
+  }
+
   paths = draft.messages.keys()
   removed = (paths + gone).filter_map(path => @files.get(path)?.place)
   if removed.is_empty() and paths.is_empty() { return }
@@ -113,6 +120,8 @@ fn Index.write_segment<E>(
   edit self,
   fill: fn(io.Folder, edit segment.Writer) fails E,
 ) -> NewSegment {
+  claim if succeeds { segment.Writer.finish returned _ and io.sync returned _ }
+
   number = @next_number
   @next_number += 1
   name = segment.file_name(number)
@@ -134,6 +143,9 @@ fn Index.write_segment<E>(
 fn Index.commit(edit self, update: Update) {
   // Nothing is applied in memory that a crash could lose.
   claim before Manifest.apply(_, _) { wal.BlockingLog.append returned _ }
+  claim if succeeds {
+    every place in update.removed { not @manifest.is_live(place) }
+  }
 
   @log.append(update.record())
   @manifest.apply(update)

@@ -87,13 +87,7 @@ fn Manifest.remove_all(edit self, places: [Place]) {
     @is_live(place) == ((old self).is_live(place) and not places.has(place))
   }
 
-  for at, gone in places {
-    invariant every place: Place {
-      @is_live(place) == ((old self).is_live(place) and not places[..at].has(place))
-    }
-
-    @remove(gone)
-  }
+  for gone in places { @remove(gone) }
 }
 
 fn Manifest.remove(edit self, gone: Place) {

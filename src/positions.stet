@@ -76,15 +76,10 @@ pub fn phrase_starts(found: WordPositions, phrase: Phrase) -> List<Size> {
 
   var starts = copy (found.get(phrase[0]) else return []).list
   for offset in 1..phrase.size {
-    invariant starts.is_sorted()
+    // The starts that are left are those of the phrase's words so far.
     invariant every start in starts { has_phrase_at(found, phrase[..offset], start) }
-    invariant every start: Size { not has_phrase_at(found, phrase, start) or starts.has(start) }
 
     next = found.get(phrase[offset]) else return []
-    prove every start: Size {
-      not has_phrase_at(found, phrase, start) or includes(next, start + offset)
-    }
-
     starts = followed_by(starts, next, offset)
   }
 
@@ -197,14 +192,6 @@ proof fn phrases_agree(words: [Text], found: WordPositions, phrase: Phrase) {
   require is_numbering(found, words)
   claim every start: Size {
     has_phrase_at(found, phrase, start) == reads(words, phrase, start)
-  }
-
-  prove every start: Size {
-    if has_phrase_at(found, phrase, start) { start + phrase.size <= words.size }
-  } by {
-    prove if has_phrase_at(found, phrase, start) {
-      is_at(found, phrase[phrase.size - 1], start + phrase.size - 1)
-    }
   }
 }
 

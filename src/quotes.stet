@@ -6,6 +6,9 @@ const max_attribution_lines = 3  // Mail programs wrap a long "On … wrote:" li
 // Returns the lines that the author wrote, in order.
 pub fn own_lines(lines: [Str]) -> List<Str> {
   claim every line in result { not is_quoted(line) and not line.starts_with(">") }
+  claim every at in 0..history_start(lines) {
+    is_quoted(lines[at]) or is_attribution(lines, at) or result.has(lines[at])
+  }
 
   own_line_numbers(lines).map(at => lines[at])
 }

@@ -1,0 +1,116 @@
+// Compares the words that a message is found by with a slow model of the quote rules in NOTES.md.
+// The model is told what each line is, so it shares none of the code that recognizes one.
+import ./mail
+import ./words
+
+type Line =
+  | prose
+  | no_words
+  | blank
+  | hard_space
+  | marked
+  | from
+  | sent
+  | date
+  | to
+  | subject
+  | original_message
+  | wrote(Wrote)
+
+// An "On … wrote:" line.
+data Wrote { author: Author = :name, has_time: Bool = false, wrap: Wrap = :whole }
+
+table Author | text: Str {
+  name       | "Ann (Freight)"
+  handle     | "Ann <@ann>"
+  address    | "Ann <ann@example.org>"
+}
+
+type Wrap = whole | after_day | in_three | before_bracket
+
+fn Wrote.text(self, day: Int) -> Text {
+  time = if @has_time { "at 10:02," } else { "at noon," }
+  match @wrap {
+    :whole => "  On {day} June {time} {@author.text} wrote:"
+    :after_day => "On {day} June\n{time} {@author.text} wrote:"
+    :in_three => "On {day} June {time}\n{@author.text}\nwrote:"
+    :before_bracket => "On {day} June {time} {@author.text.replace(">", "\n>")} wrote:"
+  }
+}
+
+// A line has its number in it, so that the counted words show which ones were kept.
+fn Line.text(self, at: Int) -> Text {
+  match self {
+    :prose => "prose {at}"
+    :no_words => "[...]"
+    :blank => ""
+    :hard_space => " \u{a0}"
+    :marked => "> marked {at}"
+    :from => "From: Ann {at}"
+    :sent => "*Sent:* {at} June"
+    :date => " Date: {at} June"
+    :to => "To: Bob {at}"
+    :subject => "Subject: Plan {at}"
+    :original_message => "----- Original Message -----"
+    :wrote(line) => line.text(at)
+  }
+}
+
+fn Line.html(self, at: Int) -> Text {
+  if self is :marked { return "<blockquote>marked {at}</blockquote>" }
+  "{@text(at).replace("<", "&lt;").replace("\n", "<br>")}<br>\n"
+}
+
+fn Line.is_blank(self) -> Bool { self is :blank | :hard_space }
+
+fn without_blanks(lines: [Line]) -> List<Line> { lines.filter(line => not line.is_blank()) }
+
+fn is_left_out(line: Line, below: [Line]) -> Bool {
+  :wrote(wrote) = line else return line is :marked
+  wrote.author is :handle | :address or without_blanks(below).first() is none | some(:marked)
+}
+
+fn quotes_the_rest(line: Line, below: [Line]) -> Bool {
+  match line {
+    :original_message => true
+    :from => below.first() is some(:sent)
+    else => false
+  }
+}
+
+fn model(lines: [Line]) -> List<Text> {
+  var counted = List<Text>()
+  for at, line in lines {
+    below = lines[at + 1..]
+    if quotes_the_rest(line, below) { break }
+    if not is_left_out(line, below) { counted.append(words.split(line.text(at))) }
+  }
+
+  counted
+}
+
+// Returns the body's counted words, which have to be the same in a plain part as in an HTML one.
+fn counted(lines: [Line]) -> List<Text> {
+  plain = List.filled_by(lines.size, at => lines[at].text(at)).join("\n")
+  html = List.filled_by(lines.size, at => lines[at].html(at)).join("")
+  found = mail.decode("Content-Type: text/plain; charset=utf-8\nSubject: Plans\n\n{plain}").words
+  expect mail.decode("Content-Type: text/html; charset=utf-8\nSubject: Plans\n\n{html}").words
+    == found
+  copy found[1..]
+}
+
+// Drawn lines seldom form a heading, so this tries every body of `size` lines from a few choices.
+fn check_every_body(choices: [Line], size: Size) {
+  for number in 0..choices.size.pow(size) {
+    lines = List.filled_by(size, at => choices[number / choices.size.pow(at) % choices.size])
+    expect (lines, counted(lines)) == (lines, model(lines))
+  }
+}
+
+test "the counted words are the model's" (lines: List<Line>) {
+  expect counted(lines) == model(lines)
+}
+
+test "every arrangement of a From: and a Sent: line is read as the model says" {
+  check_every_body([:from, :sent, :prose, :blank, :marked], 4)
+}

@@ -65,3 +65,60 @@ test "a damaged message can still be decoded" (position: u16, junk: List<u8>) {
   at = Int(position) % file.size
   _ = decode(concat([file.bytes[..at], junk, file.bytes[at..]]))
 }
+
+fn counted_reply(body: Str) -> Text { counted("From: bob@example.org\nSubject: Plans\n\n{body}\n") }
+
+test "Outlook for Mac's quote isn't counted" {
+  reply = """
+    Approved.
+
+    From: Ann Lee <ann@example.org>
+    Date: Monday, June 3, 2024 at 10:02
+    To: Bob <bob@example.org>
+    Subject: Plans
+
+    The quarterly freight budget is ready.
+    """
+  expect counted_reply(reply) == "plans approved"
+
+  rich = """
+    <p>Approved.</p>
+    <p><b>From: </b>Ann Lee &lt;ann@example.org&gt;<br>
+    <b>Date: </b>Monday, June 3, 2024 at 10:02<br>
+    <b>To: </b>Bob &lt;bob@example.org&gt;<br>
+    <b>Subject: </b>Plans</p>
+    <p>The quarterly freight budget is ready.</p>
+    """
+  expect counted("Subject: Plans\nContent-Type: text/html\n\n{rich}") == "plans approved"
+}
+
+test "Outlook's quote isn't counted when its From: line is wrapped" {
+  reply = """
+    Approved.
+
+    From: list-bounces@example.org On Behalf
+    Of Ann Lee
+    Sent: Monday
+    To: Bob
+    Cc: Cy
+    Subject: Plans
+
+    The freight budget is ready.
+    """
+  expect counted_reply(reply) == "plans approved"
+}
+
+test "a forward whose heading is in another order is counted" {
+  forward = """
+    See below.
+
+    ---------- Forwarded message ---------
+    From: Ann Lee <ann@example.org>
+    Date: Mon, Jun 3, 2024
+    Subject: Plans
+    To: Bob
+
+    The freight budget is ready.
+    """
+  expect counted_reply(forward) == words.split("Plans {forward}").join(" ")
+}

@@ -70,10 +70,22 @@ fn is_left_out(line: Line, below: [Line]) -> Bool {
   wrote.author is :handle | :address or without_blanks(below).first() is none | some(:marked)
 }
 
+// Returns what's below the first of these lines that's one of `wanted`.
+fn after(lines: [Line], wanted: [Line]) -> [Line]? {
+  lines[(try lines.find_where(line => wanted.has(line))) + 1..]
+}
+
+fn has_other_fields(below: [Line]) -> Bool {
+  paragraph = below[..below.find_where(line => line.is_blank()) else below.size]
+  after(paragraph, [:sent, :date]) is some(rest)
+    and after(rest, [:to]) is some(last)
+    and last.has(:subject)
+}
+
 fn quotes_the_rest(line: Line, below: [Line]) -> Bool {
   match line {
     :original_message => true
-    :from => below.first() is some(:sent)
+    :from => below.first() is some(:sent) or has_other_fields(below)
     else => false
   }
 }
@@ -113,4 +125,17 @@ test "the counted words are the model's" (lines: List<Line>) {
 
 test "every arrangement of a From: and a Sent: line is read as the model says" {
   check_every_body([:from, :sent, :prose, :blank, :marked], 4)
+}
+
+test "every arrangement of a heading's fields is read as the model says" {
+  check_every_body([:from, each(Line.sent, :date), :to, :subject, each(Line.blank, :hard_space)], 5)
+}
+
+// Lines that a mail program adds to a heading, such as Cc: or the rest of a wrapped field.
+type Filler = List<Line> where it.all(line => not line.is_blank())
+
+test "nothing in or below Outlook's heading is counted" (gaps: [Filler; 3], quote: List<Line>) {
+  heading =
+    [Line.from] + gaps[0] + [each(Line.sent, :date)] + gaps[1] + [:to] + gaps[2] + [:subject]
+  expect counted([Line.prose] + heading + quote) == ["prose", "0"]
 }

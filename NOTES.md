@@ -32,6 +32,9 @@
   sentence. Only the English wording is known.
 - A part is quoted from "-----Original Message-----", or from a "From:" line that's directly above a
   "Sent:" line, to its end.
+- It's also quoted to its end from a "From:" line that has "Sent:" or "Date:", then "To:", then
+  "Subject:" lines below it, before any blank line. Other lines may come between them. Spaces and
+  asterisks before these names are ignored.
 - In HTML, every `<blockquote>` is a quote, and so is Yahoo's `<div class="yahoo_quoted">`.
 - A blank plain part counts as none. Attachments and attached messages aren't indexed.
 - A malformed message is logged, and indexed as far as it can be read. A date with no known zone is

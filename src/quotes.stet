@@ -36,12 +36,15 @@ fn is_quoted(line: Str) -> Bool {
   line.starts_with(">") or unicode.trim(line).starts_with(">")
 }
 
+fn is_blank(line: Str) -> Bool { unicode.trim(line).is_empty() }
+
 // Outlook doesn't mark the lines that it quotes, but puts them at the end, under a heading. Returns
 // that heading's line, or the number of lines if there's none.
 fn history_start(lines: [Str]) -> Size {
   claim result <= lines.size
 
-  for at, line in lines {
+  end = full_heading_start(lines) else lines.size
+  for at, line in lines[..end] {
     if line.trim_chars(rule_chars).equals_no_case_ascii("original message") and line.has('-') {
       return at
     }
@@ -53,7 +56,28 @@ fn history_start(lines: [Str]) -> Size {
     }
   }
 
-  lines.size
+  end
+}
+
+// The fields of Outlook's heading, in order. Other programs' forwards have them in another order.
+const heading_fields: List<List<Text>> = [["From:"], ["Sent:", "Date:"], ["To:"], ["Subject:"]]
+
+// Returns the first "From:" line that has the other fields below it, before any blank line.
+fn full_heading_start(lines: [Str]) -> Size? {
+  claim if result is some(start) { start < lines.size }
+
+  var start = 0, fields_seen = 0
+  for at, line in lines {
+    if is_blank(line) {
+      fields_seen = 0
+    } else if heading_fields[fields_seen].any(name => starts_field(line, name)) {
+      if fields_seen == 0 { start = at }
+      fields_seen += 1
+      if fields_seen == heading_fields.size { return start }
+    }
+  }
+
+  none
 }
 
 const rule_chars = ascii_set("- \t")
@@ -77,7 +101,7 @@ fn attribution_size(lines: [Str]) -> Size {
   size = wording_size(lines)
   if size == 0 { return 0 }
   has_address = lines[..size].any(line => line.has('@'))
-  next = lines[size..].first_where(line => not unicode.trim(line).is_empty()) else return size
+  next = lines[size..].first_where(line => not is_blank(line)) else return size
   if has_address or is_quoted(next) { size } else { 0 }
 }
 

@@ -122,3 +122,20 @@ test "a forward whose heading is in another order is counted" {
     """
   expect counted_reply(forward) == words.split("Plans {forward}").join(" ")
 }
+
+test "Yahoo's unmarked quote isn't counted" {
+  reply = """
+    Approved.
+        On Monday, June 3, 2024 at 10:02:00 AM EDT, Ann Lee <ann@example.org> wrote:
+
+     The freight budget is ready.
+    """
+  expect counted_reply(reply) == "plans approved"
+}
+
+test "unmarked text below an attribution is counted if no word of its part is counted above" {
+  reply = "On Monday, Ann Lee <ann@example.org> wrote:\n\nI agree."
+  expect counted_reply(reply) == "plans i agree"
+  expect counted(multipart("mixed", ["text/plain\n\nHello", "text/plain\n\n{reply}"]))
+    == "hello i agree"
+}

@@ -63,6 +63,8 @@ fn Line.html(self, at: Int) -> Text {
 
 fn Line.is_blank(self) -> Bool { self is :blank | :hard_space }
 
+fn Line.has_mark(self) -> Bool { @text(0).lines().any(piece => piece.starts_with(">")) }
+
 fn without_blanks(lines: [Line]) -> List<Line> { lines.filter(line => not line.is_blank()) }
 
 fn is_left_out(line: Line, below: [Line]) -> Bool {
@@ -82,10 +84,13 @@ fn has_other_fields(below: [Line]) -> Bool {
     and last.has(:subject)
 }
 
-fn quotes_the_rest(line: Line, below: [Line]) -> Bool {
+fn quotes_the_rest(line: Line, below: [Line], counted_above: [Text]) -> Bool {
   match line {
     :original_message => true
     :from => below.first() is some(:sent) or has_other_fields(below)
+    :wrote(wrote) => wrote.author is :address
+      and not counted_above.is_empty()
+      and not below.any(each => each.has_mark())
     else => false
   }
 }
@@ -94,7 +99,7 @@ fn model(lines: [Line]) -> List<Text> {
   var counted = List<Text>()
   for at, line in lines {
     below = lines[at + 1..]
-    if quotes_the_rest(line, below) { break }
+    if quotes_the_rest(line, below, counted) { break }
     if not is_left_out(line, below) { counted.append(words.split(line.text(at))) }
   }
 
@@ -119,6 +124,10 @@ fn check_every_body(choices: [Line], size: Size) {
   }
 }
 
+fn each_wrote() -> Wrote {
+  Wrote { author: each(Author.all), has_time: each(false, true), wrap: each(Wrap.all) }
+}
+
 test "the counted words are the model's" (lines: List<Line>) {
   expect counted(lines) == model(lines)
 }
@@ -138,4 +147,15 @@ test "nothing in or below Outlook's heading is counted" (gaps: [Filler; 3], quot
   heading =
     [Line.from] + gaps[0] + [each(Line.sent, :date)] + gaps[1] + [:to] + gaps[2] + [:subject]
   expect counted([Line.prose] + heading + quote) == ["prose", "0"]
+}
+
+test "every arrangement around an attribution is read as the model says" {
+  check_every_body([:wrote(each_wrote()), :prose, :no_words, :blank, :marked], 4)
+}
+
+type Unmarked = List<Line> where it.all(line => not line.has_mark())
+
+test "nothing in or below Yahoo's attribution is counted" (wrote: Wrote, quote: Unmarked) {
+  attribution = Line.wrote(Wrote { ..wrote, author: :address })
+  expect counted([Line.prose, attribution] + quote) == ["prose", "0"]
 }

@@ -7,9 +7,6 @@
 - **Is "On … wrote:" left out when no quote follows it?** The spec says "their" line, so it's left
   out before a quote, at the very end, where the quote was cut, or if it has a mail address in it.
   "On Monday the auditor wrote:" before the author's own text is counted.
-- **What about a quote that isn't marked?** Outlook's is known by its heading (below). But unmarked
-  text after "On … wrote:", or in a forwarded message with another heading, can't be told from the
-  author's own, and is counted.
 - **What if an HTML part has a plain one beside it that isn't its alternative,** such as a mailing
   list's footer? Both are indexed, since the footer alone would lose the message.
 
@@ -27,7 +24,8 @@
 ## Other rules
 - A word is a run of letters and digits, so "Ann's" and "e-mail" are two words each. In Chinese,
   Japanese, Thai, Lao, Khmer and Burmese, each letter is a word.
-- A line is quoted if it begins with `>`, after any spaces.
+- A line is marked, and so quoted, if it begins with `>`, after any spaces, or is inside an HTML
+  quote. Each part, plain or HTML, is looked at by itself.
 - An "On … wrote:" line may be wrapped over three lines, if the first has a digit and doesn't end a
   sentence. Only the English wording is known.
 - A part is quoted from "-----Original Message-----", or from a "From:" line that's directly above a
@@ -35,6 +33,8 @@
 - It's also quoted to its end from a "From:" line that has "Sent:" or "Date:", then "To:", then
   "Subject:" lines below it, before any blank line. Other lines may come between them. Spaces and
   asterisks before these names are ignored.
+- It's also quoted to its end from an "On … wrote:" line with a mail address in it, if a word of that
+  part is counted above it, and no line below it is marked. "@ann" and "Ann @ home" aren't addresses.
 - In HTML, every `<blockquote>` is a quote, and so is Yahoo's `<div class="yahoo_quoted">`.
 - A blank plain part counts as none. Attachments and attached messages aren't indexed.
 - A malformed message is logged, and indexed as far as it can be read. A date with no known zone is

@@ -1,5 +1,6 @@
 // Tells the lines that a message's author wrote from the ones that they quoted.
 import unicode
+import ./words
 
 const max_attribution_lines = 3  // Mail programs wrap a long "On … wrote:" line.
 
@@ -16,18 +17,22 @@ pub fn own_lines(lines: [Str]) -> List<Str> {
 fn own_line_numbers(lines: [Str]) -> List<Size> {
   claim every at in result { at < lines.size and not is_quoted(lines[at]) }
   claim result.is_sorted()
-  claim every at in 0..history_start(lines) {
-    result.has(at) == (not is_quoted(lines[at]) and not is_attribution(lines, at))
-  }
-
+  claim every at in 0..history_start(lines) { result.has(at) == not is_left_out(lines, at) }
   claim every at in result { at < history_start(lines) }
 
   var own = List<Size>()
   for at in 0..history_start(lines) {
-    if not is_quoted(lines[at]) and not is_attribution(lines, at) { own.push(at) }
+    if not is_left_out(lines, at) { own.push(at) }
   }
 
   own
+}
+
+// Whether this line is left out even if it's above the history.
+fn is_left_out(lines: [Str], at: Size) -> Bool {
+  require at < lines.size
+
+  is_quoted(lines[at]) or is_attribution(lines, at)
 }
 
 fn is_quoted(line: Str) -> Bool {
@@ -38,12 +43,12 @@ fn is_quoted(line: Str) -> Bool {
 
 fn is_blank(line: Str) -> Bool { unicode.trim(line).is_empty() }
 
-// Outlook doesn't mark the lines that it quotes, but puts them at the end, under a heading. Returns
-// that heading's line, or the number of lines if there's none.
+// Outlook and Yahoo don't mark the lines that they quote, but put them at the end, under a heading.
+// Returns that heading's line, or the number of lines if there's none.
 fn history_start(lines: [Str]) -> Size {
   claim result <= lines.size
 
-  end = full_heading_start(lines) else lines.size
+  end = min(full_heading_start(lines) else lines.size, unmarked_quote_start(lines) else lines.size)
   for at, line in lines[..end] {
     if line.trim_chars(rule_chars).equals_no_case_ascii("original message") and line.has('-') {
       return at
@@ -80,6 +85,41 @@ fn full_heading_start(lines: [Str]) -> Size? {
   none
 }
 
+// Returns the first "On … wrote:" line with an address that's below a word of the author's, and has
+// no marked line below it.
+fn unmarked_quote_start(lines: [Str]) -> Size? {
+  claim if result is some(start) { start < lines.size }
+
+  last_marked = lines.find_last_where(line => is_quoted(line)) else -1
+  var has_own_word = false
+  for at, line in lines {
+    if has_own_word {
+      end = at + wording_size(lines[at..])  // Its own last piece may be "> wrote:".
+      if last_marked < end and lines[at..end].any(piece => has_address(piece)) { return at }
+    } else {
+      has_own_word = not is_left_out(lines, at) and words.has_any(line)
+    }
+  }
+
+  none
+}
+
+// An @ isn't enough, as in "@ann" or "@ 10:02", since all the text below is at stake.
+fn has_address(line: Str) -> Bool {
+  var before: Char = ' ', is_after_name = false
+  for c in line.chars {
+    if is_after_name and not is_address_edge(c) { return true }
+    is_after_name = c == '@' and not is_address_edge(before)
+    before = c
+  }
+
+  false
+}
+
+fn is_address_edge(c: Char) -> Bool {
+  c.is_space() or c is '<' | '>' | '(' | ')' | ',' | ':' | ';' | '@'
+}
+
 const rule_chars = ascii_set("- \t")
 const bold_chars = ascii_set("* \t")  // Some programs show a bold "From:" as *From:*.
 
@@ -100,9 +140,9 @@ fn is_attribution(lines: [Str], at: Size) -> Bool {
 fn attribution_size(lines: [Str]) -> Size {
   size = wording_size(lines)
   if size == 0 { return 0 }
-  has_address = lines[..size].any(line => line.has('@'))
+  has_at_sign = lines[..size].any(line => line.has('@'))
   next = lines[size..].first_where(line => not is_blank(line)) else return size
-  if has_address or is_quoted(next) { size } else { 0 }
+  if has_at_sign or is_quoted(next) { size } else { 0 }
 }
 
 // Returns how many of the first lines read "On … wrote:" together, or 0 if none do.

@@ -34,6 +34,14 @@ test "an attribution with an address is left out even if no marked quote follows
   expect own("On Monday, Ann <ann@example.com> wrote:\n\nI agree.") == "I agree."
 }
 
+test "only a mail address makes an attribution quote the unmarked text below it" {
+  address =
+    each("a@b", "<ann+x@example.org>", "@ann (ann@example.org)", "zoë@école.fr", `"A L"@b.org`)
+  expect own("Yes.\nOn Monday, {address} wrote:\nShip it?") == "Yes."
+  other = each("@ann", "Ann (@ann)", "Ann @ Freight", "Ann\u{a0}@ann", "Ann@ Freight")
+  expect own("Yes.\nOn Monday, {other} wrote:\nAgreed.") == "Yes.|Agreed."
+}
+
 test "the history that Outlook adds is left out" {
   expect own("Yes.\n-----Original Message-----\nFrom: Ann\n\nShip it?") == "Yes."
   expect own("Yes.\n\nFrom: Ann\nSent: Monday\nTo: Bob\n\nShip it?") == "Yes."

@@ -41,6 +41,9 @@ pub fn split(text: Str) -> List<Text> {
   found
 }
 
+// Whether `split` would find a word. It stops at the first, however long the text is.
+pub fn has_any(text: Str) -> Bool { text.chars.any(c => role(c) is :joins | :alone) }
+
 const ascii_word = ascii_set_where(c => c is 'a'..='z' | 'A'..='Z' | '0'..='9')
 const ascii_gap = ascii_set_where(c => c is not 'a'..='z' | 'A'..='Z' | '0'..='9')
 

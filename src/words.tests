@@ -23,3 +23,9 @@ test "the quick path gives the general one's words" (bytes: List<u8>) {
   add_unicode(edit general, text)
   expect quick == general
 }
+
+test "a text has a word exactly if splitting it gives one" (text: Text) {
+  for sample in [text[..], "予", "é", "7", "-- \u{a0}\u{301}\u{ad}…"] {
+    expect has_any(sample) == not split(sample).is_empty()
+  }
+}

@@ -139,3 +139,15 @@ test "unmarked text below an attribution is counted if no word of its part is co
   expect counted(multipart("mixed", ["text/plain\n\nHello", "text/plain\n\n{reply}"]))
     == "hello i agree"
 }
+
+test "an answer below Proton's quote is counted" {
+  reply = """
+    ------- Original Message -------
+    On Monday, June 3rd, 2024 at 10:02, Ann Lee <ann@example.org> wrote:
+
+    > Is it paid?
+
+    The invoice is overdue.
+    """
+  expect counted_reply(reply) == "plans the invoice is overdue"
+}

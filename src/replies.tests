@@ -68,7 +68,7 @@ fn Line.has_mark(self) -> Bool { @text(0).lines().any(piece => piece.starts_with
 fn without_blanks(lines: [Line]) -> List<Line> { lines.filter(line => not line.is_blank()) }
 
 fn is_left_out(line: Line, below: [Line]) -> Bool {
-  :wrote(wrote) = line else return line is :marked
+  :wrote(wrote) = line else return line is :marked | :original_message
   wrote.author is :handle | :address or without_blanks(below).first() is none | some(:marked)
 }
 
@@ -86,7 +86,7 @@ fn has_other_fields(below: [Line]) -> Bool {
 
 fn quotes_the_rest(line: Line, below: [Line], counted_above: [Text]) -> Bool {
   match line {
-    :original_message => true
+    :original_message => without_blanks(below) is not [:marked, ..] | [:wrote(_), :marked, ..]
     :from => below.first() is some(:sent) or has_other_fields(below)
     :wrote(wrote) => wrote.author is :address
       and not counted_above.is_empty()
@@ -158,4 +158,26 @@ type Unmarked = List<Line> where it.all(line => not line.has_mark())
 test "nothing in or below Yahoo's attribution is counted" (wrote: Wrote, quote: Unmarked) {
   attribution = Line.wrote(Wrote { ..wrote, author: :address })
   expect counted([Line.prose, attribution] + quote) == ["prose", "0"]
+}
+
+test "every arrangement below an Original Message line is read as the model says" {
+  check_every_body([:original_message, :wrote(each_wrote()), :prose, :blank, :marked], 4)
+}
+
+type Count = Int where 0 <= it <= 3
+
+data MarkedQuote { has_original_message: Bool, wrote: Wrote?, gap: Count, more_lines: Count }
+
+test "all of an answer between marked quotes is counted" (quotes: List<MarkedQuote>) {
+  var lines = List<Line>(), answers = List<Text>()
+  for quote in quotes {
+    gap = List.filled(quote.gap, Line.blank)
+    if quote.has_original_message { lines += [Line.original_message] + gap }
+    if quote.wrote is some(wrote) { lines += [Line.wrote(wrote)] + gap }
+    lines += List.filled(1 + quote.more_lines, Line.marked) + gap
+    answers.extend(["prose", "{lines.size}"])
+    lines.push(:prose)
+  }
+
+  expect counted(lines) == answers
 }

@@ -28,8 +28,9 @@
   quote. Each part, plain or HTML, is looked at by itself.
 - An "On … wrote:" line may be wrapped over three lines, if the first has a digit and doesn't end a
   sentence. Only the English wording is known.
-- A part is quoted from "-----Original Message-----", or from a "From:" line that's directly above a
-  "Sent:" line, to its end.
+- A "-----Original Message-----" line is left out. It quotes the rest of its part, unless the next
+  thing below it is a marked line, passing over blank lines and one "On … wrote:" line.
+- A part is quoted to its end from a "From:" line that's directly above a "Sent:" line.
 - It's also quoted to its end from a "From:" line that has "Sent:" or "Date:", then "To:", then
   "Subject:" lines below it, before any blank line. Other lines may come between them. Spaces and
   asterisks before these names are ignored.

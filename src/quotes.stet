@@ -7,15 +7,14 @@ const max_attribution_lines = 3  // Mail programs wrap a long "On … wrote:" li
 // Returns the lines that the author wrote, in order.
 pub fn own_lines(lines: [Str]) -> List<Str> {
   claim every line in result { not is_quoted(line) and not line.starts_with(">") }
-  claim every at in 0..history_start(lines) {
-    is_quoted(lines[at]) or is_attribution(lines, at) or result.has(lines[at])
-  }
+  claim every line in result { not is_original_message(line) }
+  claim every at in 0..history_start(lines) { is_left_out(lines, at) or result.has(lines[at]) }
 
   own_line_numbers(lines).map(at => lines[at])
 }
 
 fn own_line_numbers(lines: [Str]) -> List<Size> {
-  claim every at in result { at < lines.size and not is_quoted(lines[at]) }
+  claim every at in result { at < lines.size and not is_left_out(lines, at) }
   claim result.is_sorted()
   claim every at in 0..history_start(lines) { result.has(at) == not is_left_out(lines, at) }
   claim every at in result { at < history_start(lines) }
@@ -32,7 +31,7 @@ fn own_line_numbers(lines: [Str]) -> List<Size> {
 fn is_left_out(lines: [Str], at: Size) -> Bool {
   require at < lines.size
 
-  is_quoted(lines[at]) or is_attribution(lines, at)
+  is_quoted(lines[at]) or is_attribution(lines, at) or is_original_message(lines[at])
 }
 
 fn is_quoted(line: Str) -> Bool {
@@ -50,10 +49,7 @@ fn history_start(lines: [Str]) -> Size {
 
   end = min(full_heading_start(lines) else lines.size, unmarked_quote_start(lines) else lines.size)
   for at, line in lines[..end] {
-    if line.trim_chars(rule_chars).equals_no_case_ascii("original message") and line.has('-') {
-      return at
-    }
-
+    if is_original_message(line) and not starts_with_marked_quote(lines[at + 1..]) { return at }
     if starts_field(line, "From:")
         and lines.get(at + 1) is some(next)
         and starts_field(next, "Sent:") {
@@ -62,6 +58,20 @@ fn history_start(lines: [Str]) -> Size {
   }
 
   end
+}
+
+fn is_original_message(line: Str) -> Bool {
+  line.trim_chars(rule_chars).equals_no_case_ascii("original message") and line.has('-')
+}
+
+// Whether a marked line comes first, apart from blank lines and one "On … wrote:" line.
+fn starts_with_marked_quote(lines: [Str]) -> Bool {
+  rest = skip_blanks(lines)
+  skip_blanks(rest[wording_size(rest)..]).first() is some(next) and is_quoted(next)
+}
+
+fn skip_blanks(lines: [Str]) -> [Str] {
+  lines[(lines.find_where(line => not is_blank(line)) else lines.size)..]
 }
 
 // The fields of Outlook's heading, in order. Other programs' forwards have them in another order.
@@ -141,7 +151,7 @@ fn attribution_size(lines: [Str]) -> Size {
   size = wording_size(lines)
   if size == 0 { return 0 }
   has_at_sign = lines[..size].any(line => line.has('@'))
-  next = lines[size..].first_where(line => not is_blank(line)) else return size
+  next = skip_blanks(lines[size..]).first() else return size
   if has_at_sign or is_quoted(next) { size } else { 0 }
 }
 

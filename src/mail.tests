@@ -151,3 +151,16 @@ test "an answer below Proton's quote is counted" {
     """
   expect counted_reply(reply) == "plans the invoice is overdue"
 }
+
+test "mutt's attribution isn't counted when something comes between it and the quote" {
+  reply = """
+    Hello,
+
+    On Mon, Jun 03, 2024 at 10:02:00AM +0100, {each("Ann Lee", "Ann Lee <ann@example.org>")} wrote:
+    [...]
+    > Is it paid?
+
+    Not yet.
+    """
+  expect counted_reply(reply) == "plans hello not yet"
+}

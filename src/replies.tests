@@ -69,7 +69,9 @@ fn without_blanks(lines: [Line]) -> List<Line> { lines.filter(line => not line.i
 
 fn is_left_out(line: Line, below: [Line]) -> Bool {
   :wrote(wrote) = line else return line is :marked | :original_message
-  wrote.author is :handle | :address or without_blanks(below).first() is none | some(:marked)
+  wrote.has_time
+    or wrote.author is :handle | :address
+    or without_blanks(below).first() is none | some(:marked)
 }
 
 // Returns what's below the first of these lines that's one of `wanted`.
@@ -180,4 +182,13 @@ test "all of an answer between marked quotes is counted" (quotes: List<MarkedQuo
   }
 
   expect counted(lines) == answers
+}
+
+test "an attribution with a time is never counted" (
+  above: List<Line>,
+  wrote: Wrote,
+  below: List<Line>,
+) {
+  lines = above + [Line.wrote(Wrote { ..wrote, has_time: true })] + below
+  expect not counted(lines).has("02")
 }

@@ -4,9 +4,6 @@
 - **Should a phrase run across the end of the subject, or across a quote that was left out?** The
   spec has positions rise by exactly one through a message's text, so today it does. The subject
   "Freight" and the body "Budget is ready" match the phrase "freight budget".
-- **Is "On … wrote:" left out when no quote follows it?** The spec says "their" line, so it's left
-  out before a quote, at the very end, where the quote was cut, or if it has a mail address in it.
-  "On Monday the auditor wrote:" before the author's own text is counted.
 - **What if an HTML part has a plain one beside it that isn't its alternative,** such as a mailing
   list's footer? Both are indexed, since the footer alone would lose the message.
 
@@ -26,6 +23,9 @@
   Japanese, Thai, Lao, Khmer and Burmese, each letter is a word.
 - A line is marked, and so quoted, if it begins with `>`, after any spaces, or is inside an HTML
   quote. Each part, plain or HTML, is looked at by itself.
+- An "On … wrote:" line is left out if a marked line is next, if it ends the part, or if it has an
+  `@` or a time of day (a digit, a colon and a digit) in it. "On Monday the auditor wrote:" before
+  the author's own text is counted.
 - An "On … wrote:" line may be wrapped over three lines, if the first has a digit and doesn't end a
   sentence. Only the English wording is known.
 - A "-----Original Message-----" line is left out. It quotes the rest of its part, unless the next

@@ -150,9 +150,17 @@ fn is_attribution(lines: [Str], at: Size) -> Bool {
 fn attribution_size(lines: [Str]) -> Size {
   size = wording_size(lines)
   if size == 0 { return 0 }
-  has_at_sign = lines[..size].any(line => line.has('@'))
+  if lines[..size].any(line => line.has('@') or has_time(line)) { return size }
   next = skip_blanks(lines[size..]).first() else return size
-  if has_at_sign or is_quoted(next) { size } else { 0 }
+  if is_quoted(next) { size } else { 0 }
+}
+
+fn has_time(line: [u8]) -> Bool {
+  for at in 2..line.size {
+    if line[at - 2].is_digit() and line[at - 1] == ':' and line[at].is_digit() { return true }
+  }
+
+  false
 }
 
 // Returns how many of the first lines read "On … wrote:" together, or 0 if none do.

@@ -34,6 +34,12 @@ test "an attribution with an address is left out even if no marked quote follows
   expect own("On Monday, Ann <ann@example.com> wrote:\n\nI agree.") == "I agree."
 }
 
+test "a time of day is a digit, a colon and a digit" {
+  expect own(each("On 9:0 wrote:", "On 5 May, Ann\n9:05\nwrote:") + "\nAgreed.") == "Agreed."
+  line = "On {each("9: 05", "9 :05", "9.05", "day:5", "5:May")} the auditor wrote:"
+  expect own("{line}\nAgreed.") == "{line}|Agreed."
+}
+
 test "only a mail address makes an attribution quote the unmarked text below it" {
   address =
     each("a@b", "<ann+x@example.org>", "@ann (ann@example.org)", "zoë@école.fr", `"A L"@b.org`)

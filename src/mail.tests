@@ -1,4 +1,5 @@
 import time
+import ./samples
 
 const sent = "From: Ann Lee <ann@example.com>\nDate: Mon, 4 Jan 2027 10:00:00 +0100\n"
 
@@ -69,17 +70,7 @@ test "a damaged message can still be decoded" (position: u16, junk: List<u8>) {
 fn counted_reply(body: Str) -> Text { counted("From: bob@example.org\nSubject: Plans\n\n{body}\n") }
 
 test "Outlook for Mac's quote isn't counted" {
-  reply = """
-    Approved.
-
-    From: Ann Lee <ann@example.org>
-    Date: Monday, June 3, 2024 at 10:02
-    To: Bob <bob@example.org>
-    Subject: Plans
-
-    The quarterly freight budget is ready.
-    """
-  expect counted_reply(reply) == "plans approved"
+  expect counted_reply(samples.outlook_reply) == "plans approved"
 
   rich = """
     <p>Approved.</p>
@@ -141,15 +132,7 @@ test "unmarked text below an attribution is counted if no word of its part is co
 }
 
 test "an answer below Proton's quote is counted" {
-  reply = """
-    ------- Original Message -------
-    On Monday, June 3rd, 2024 at 10:02, Ann Lee <ann@example.org> wrote:
-
-    > Is it paid?
-
-    The invoice is overdue.
-    """
-  expect counted_reply(reply) == "plans the invoice is overdue"
+  expect counted_reply(samples.proton_reply) == "plans the invoice is overdue"
 }
 
 test "mutt's attribution isn't counted when something comes between it and the quote" {

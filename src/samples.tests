@@ -14,3 +14,23 @@ pub fn draft_of(files: [(Str, Str)]) -> Draft {
 
   gathered
 }
+
+pub const outlook_reply = """
+  Approved.
+
+  From: Ann Lee <ann@example.org>
+  Date: Monday, June 3, 2024 at 10:02
+  To: Bob <bob@example.org>
+  Subject: Plans
+
+  The quarterly freight budget is ready.
+  """
+
+pub const proton_reply = """
+  ------- Original Message -------
+  On Monday, June 3rd, 2024 at 10:02, Ann Lee <ann@example.org> wrote:
+
+  > Is it paid?
+
+  The invoice is overdue.
+  """

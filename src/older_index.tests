@@ -1,0 +1,87 @@
+// An index that was made under earlier rules has to catch up, though no mail file has changed.
+import codec
+import io
+import system { FakeDisk, FakeLog }
+import ./index { Index }
+import ./indexer { Skipped }
+import ./maildirs { Root, Survey }
+import ./query
+import ./samples
+import ./search
+
+with Fs, Disk, FileInfo, FileControl = FakeDisk.new(), Log = FakeLog.new()
+
+// The files that the first version of the program wrote for the mail in `restore_first_index`.
+const first_log_0 = """
+  0a323138343231333439362031200a0a3431363030303834313920313520c17bbc83c35d5d882cc082766bfcfa000240
+  600a0a33373534353238373332203d35300a
+  """
+
+const first_log_1 = """
+  0a2d2d2d2d2d2d2d2d2d2d2d2d2d2d2d2d2d2d2d2d2d2d2d2d2d2d2d2d2d2d2d2d2d2d2d2d2d2d2d2d2d2d2d2d2d2d2d
+  2d2d2d2d2d2d2d2d2d2d2d2d2d2d2d0a
+  """
+
+const first_segment = """
+  81b645a2052b08c60d3a743989b1c9e083050777defcfa08621b9033856b0118c64f626f62406578616d706c652e6f72
+  67181d502f686572652f6d61696c2f6375722f31e083050777defcfa09621b9033856b0218b44f626f62406578616d70
+  6c652e6f726701502f686572652f6d61696c2f6375722f36b305a1bc81abedb81802c56b65834300010f423032430001
+  0e4231304300010c44323032344300010b4133440002030143616e6e4300010148617070726f7665644300010d426174
+  440002110043626f624300011a46627564676574430001084464617465440002060c476578616d706c65430001194766
+  726569676874430001024466726f6d4300011b4269734300010a446a756e6543000104436c656543000109466d6f6e64
+  6179440002070c436f7267470002001500010045706c616e734300011849717561727465726c794300011c4572656164
+  7943000115477375626a65637443000117437468654300011042746f08434b90830816fc191b56a102f461fcfa00187c
+  6162413082f461fcfa187c18f4028d3ddfb270010000000000006d61696c73656731
+  """
+
+const first_log_size = 69_632  // The rest of log.0 is zeros.
+
+fn from_hex(lines: Str) -> List<u8> {
+  codec.from_hex(lines.replace("\n", "")) else panic("it's hex")
+}
+
+fn deliver(name: Str, body: Str) {
+  Fs.write_file("mail/{name}", "From: bob@example.org\nSubject: Plans\n\n{body}\n")
+}
+
+fn restore_first_index() {
+  deliver("cur/1", samples.outlook_reply)
+  deliver("cur/6", samples.proton_reply)
+  var log = from_hex(first_log_0)
+  log.grow_to(first_log_size, 0)
+  io.make_private_folders("index")
+  Fs.write_file("index/log.0", log)
+  Fs.write_file("index/log.1", from_hex(first_log_1))
+  Fs.write_file("index/segment-0", from_hex(first_segment))
+
+  // The files have to look unchanged, or they'd be read again for that reason alone.
+  index = Index.open("index")
+  for name, file in survey().present {
+    saved = index.files[name].stamp
+    expect (saved.size, saved.modified, saved.inode)
+      == (file.stamp.size, file.stamp.modified, file.stamp.inode)
+  }
+
+  expect found("freight budget") == ["cur/1"] and found("invoice NEAR/5 overdue").is_empty()
+}
+
+fn survey() -> Survey { Survey.of_everything([Root.open("mail")]) }
+
+// Does what one run of `update` does.
+fn update(folder: Path = "index") -> Skipped {
+  var index = Index.open(folder)
+  indexer.apply(edit index, survey())
+}
+
+fn found(text: Str) -> List<Text> {
+  search.run("index", query.parse([text])).map(message => message.path.replace("/here/mail/", ""))
+}
+
+test "an update brings the first version's index up to date, and the next writes nothing" {
+  restore_first_index()
+  expect update() == Skipped {}
+  expect found("freight budget").is_empty() and found("invoice NEAR/5 overdue") == ["cur/6"]
+
+  files = copy Fs.files
+  expect update() == Skipped {} and Fs.files == files
+}

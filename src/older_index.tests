@@ -1,15 +1,23 @@
 // An index that was made under earlier rules has to catch up, though no mail file has changed.
 import codec
 import io
-import system { FakeDisk, FakeLog }
+import system { Disks, FakeDisk, FakeLog }
+import tasks
+import unix { FakeWatch }
+import ./draft { Draft }
 import ./index { Index }
 import ./indexer { Skipped }
+import ./mail { Mail }
 import ./maildirs { Root, Survey }
 import ./query
 import ./samples
 import ./search
+import ./segment { Stamp }
+import ./watcher
 
-with Fs, Disk, FileInfo, FileControl = FakeDisk.new(), Log = FakeLog.new()
+with Fs, Disk, Disks, FileInfo, FileControl = FakeDisk.new(),
+  Watch = FakeWatch.new(),
+  Log = FakeLog.new()
 
 // The files that the first version of the program wrote for the mail in `restore_first_index`.
 const first_log_0 = """
@@ -81,6 +89,91 @@ test "an update brings the first version's index up to date, and the next writes
   restore_first_index()
   expect update() == Skipped {}
   expect found("freight budget").is_empty() and found("invoice NEAR/5 overdue") == ["cur/6"]
+
+  files = copy Fs.files
+  expect update() == Skipped {} and Fs.files == files
+}
+
+test "the watcher brings the first version's index up to date as it starts" {
+  restore_first_index()
+  tasks.cancel_when(
+    () => {
+      _ = tasks.sleep(1s)
+      expect found("freight budget").is_empty() and found("invoice NEAR/5 overdue") == ["cur/6"]
+    },
+    () => {
+      {
+        var index = Index.open("index")
+        watcher.run(edit index, [Root.open("mail")])
+      } catch e {
+        panic("the watcher failed: {e}")
+      }
+    },
+  )
+}
+
+type Word = red | green | blue
+type Words = List<Word> where it.size <= 4
+
+// A file's words, and the ones that some earlier rules counted for it.
+data OldEntry { words: Words, counted: Words }
+type OldEntries = List<OldEntry> where 1 <= it.size <= 6
+
+// What may happen before an update that runs to its end.
+type Event = merge | failed_update(after_changes: Changes) | unreadable_folder
+type Changes = Int where 0 <= it <= 40
+type Events = List<Event> where it.size <= 3
+
+// Gives each file a segment of its own, with a stamp as the first version saved it.
+fn make_older_index(entries: [OldEntry]) {
+  var index = Index.open("index")
+  for number, entry in entries {
+    name = "{number % 2}/cur/{number}"
+    deliver(name, entry.words.map(word => word.name).join(" "))
+    now = survey().present["/here/mail/{name}"].stamp
+    stamp = Stamp { size: now.size, modified: now.modified, inode: now.inode }
+    words = entry.counted.map(word => copy word.name)
+    var gathered = Draft()
+    gathered.add(draft.prepare("/here/mail/{name}", stamp, Mail {
+      date: none,
+      sender: "",
+      words,
+      problems: [],
+    }))
+
+    index.update(gathered, [])
+  }
+}
+
+fn go_through(event: Event) {
+  var index = Index.open("index")
+  match event {
+    :merge => index.compact(2)
+    :failed_update(after_changes) => {
+      Fs.failing_changes = [after_changes]
+      _ = indexer.apply(edit index, survey(), max_batch_bytes: 1) catch _ { Skipped {} }
+      Fs.failing_changes = []
+      Disk.restart(after_changes)
+    }
+    :unreadable_folder => {
+      Fs.denied = ["mail/0"]
+      expect indexer.apply(edit index, survey()).count == 1
+      Fs.denied = []
+    }
+  }
+}
+
+test "an older index that has caught up answers as a fresh one" (
+  entries: OldEntries,
+  events: Events,
+) {
+  make_older_index(entries)
+  for event in events { go_through(event) }
+  expect update() == Skipped {} and update("fresh") == Skipped {}
+  for text in ["plans", "red", "green", "blue", "red green", "red NEAR/2 blue"] {
+    clauses = query.parse([text])
+    expect search.run("index", clauses) == search.run("fresh", clauses)
+  }
 
   files = copy Fs.files
   expect update() == Skipped {} and Fs.files == files

@@ -47,8 +47,10 @@
 - A message is a regular file, not named with a leading dot, directly in a folder called cur or new.
   Links below the named folders aren't followed. Flags in a file's name, such as T, are ignored.
 - A folder that can't be read is logged, and keeps the messages that it had in the index.
-- A file is read again when its size, time or inode changes. If it then can't be read, it leaves the
-  index.
+- A file is read again when its size, time or inode changes, or if it was indexed under other rules.
+  If it then can't be read, it leaves the index.
+- An update with nothing to do reads no mail, and writes no segment and no record. Opening the log,
+  which is how it recovers from a crash, still rewrites its end mark and may copy it.
 - A removed message's words stay in the index's files, unseen, until its segment is next merged.
 - `watch` waits 0.1 s for a burst of changes to settle. It tries again after a minute if the disk is
   full, or a file couldn't be read for a reason other than its mode. Any other failure of the index

@@ -5,6 +5,10 @@ import ./html_text
 import ./quotes
 import ./words
 
+// Raise this whenever `decode` would give some file a different answer, as after a change to the
+// quote rules or to what a word is. Mail that's already in an index is then read again.
+pub const rules_version = 2
+
 pub data Mail {
   date: Moment?,
   sender: Text,

@@ -1,6 +1,7 @@
 // Looks at the mail folders, to learn which messages are there now.
 import io
 import logging
+import ./mail
 import ./segment { Stamp }
 
 // A folder that the user named, with any number of maildirs at or below it.
@@ -93,7 +94,13 @@ fn Survey.note(edit self, name: Str, path: Path, stat: io.Stat) {
     return
   }
 
-  stamp = Stamp { size: stat.size, modified: stat.modified, inode: stat.inode }
+  stamp = Stamp {
+    size: stat.size,
+    modified: stat.modified,
+    inode: stat.inode,
+    rules_version: mail.rules_version,
+  }
+
   @present[name] = MailFile { name, path, stamp }
 }
 
@@ -109,7 +116,7 @@ fn Survey.note_failure(edit self, name: Str, e: io.Error) {
   @failures[name] = e
 }
 
-// Returns the files that the index lacks, or has an older version of.
+// Returns the files that the index lacks, has an older version of, or read by other rules.
 pub fn Survey.stale(self, indexed_stamp: fn(Str) -> Stamp?) -> List<MailFile> {
   @present.filter_map((name, file) => {
     if indexed_stamp(name) != file.stamp or @rewritten.has(name) { some(copy file) } else { none }

@@ -4,6 +4,7 @@ import io
 import system { Disks, FakeDisk, FakeLog }
 import tasks
 import unix { FakeWatch }
+import server/wal
 import ./draft { Draft }
 import ./index { Index }
 import ./indexer { Skipped }
@@ -163,6 +164,23 @@ fn go_through(event: Event) {
   }
 }
 
+// Returns the index's segments and its log's records. The log's files aren't compared, since
+// opening it may trim their padding, or copy the records from one to the other.
+fn saved_data() -> List<List<u8>> {
+  var saved = Fs.files.filter_map((name, bytes) => if name.starts_with("index/segment") {
+    some(copy bytes)
+  } else {
+    none
+  })
+
+  wal.read("index", index.log_name, record => {
+    saved.push(record)
+    true
+  })
+
+  saved
+}
+
 test "an older index that has caught up answers as a fresh one" (
   entries: OldEntries,
   events: Events,
@@ -175,6 +193,6 @@ test "an older index that has caught up answers as a fresh one" (
     expect search.run("index", clauses) == search.run("fresh", clauses)
   }
 
-  files = copy Fs.files
-  expect update() == Skipped {} and Fs.files == files
+  before = saved_data()
+  expect update() == Skipped {} and saved_data() == before
 }

@@ -9,8 +9,14 @@ import io
 import system
 import ./postings { Damaged, Slot }
 
-// What a file looked like when it was read. If that changes, it's read again.
-pub data Stamp { size: Int, modified: system.FileTime, inode: Int }
+// What a file looked like when it was read, and the rules that it was read by. If either changes,
+// it's read again.
+pub data Stamp {
+  size: Int,
+  modified: system.FileTime,
+  inode: Int,
+  rules_version: Int = 1,  // The first version of the program didn't save this.
+}
 
 pub data Message { path: Text, stamp: Stamp, date: Moment?, sender: Text, word_count: Size }
 

@@ -47,6 +47,12 @@ fn is_blank(line: Str) -> Bool { unicode.trim(line).is_empty() }
 fn history_start(lines: [Str]) -> Size {
   claim result <= lines.size
 
+  // The rest of a part is only given up at a heading.
+  claim result == lines.size
+    or starts_field(lines[result], "From:")
+    or is_original_message(lines[result])
+    or heads_unmarked_text(lines, result)
+
   end = min(full_heading_start(lines) else lines.size, unmarked_quote_start(lines) else lines.size)
   for at, line in lines[..end] {
     if is_original_message(line) and not starts_with_marked_quote(lines[at + 1..]) { return at }
@@ -58,6 +64,13 @@ fn history_start(lines: [Str]) -> Size {
   }
 
   end
+}
+
+// Whether an "On … wrote:" line starts here, with no marked line below it.
+spec fn heads_unmarked_text(lines: [Str], start: Int) -> Bool {
+  0 <= start < lines.size
+    and wording_size(lines[start..]) > 0
+    and every at in start + wording_size(lines[start..])..lines.size { not is_quoted(lines[at]) }
 }
 
 fn is_original_message(line: Str) -> Bool {
@@ -79,10 +92,12 @@ const heading_fields: List<List<Text>> = [["From:"], ["Sent:", "Date:"], ["To:"]
 
 // Returns the first "From:" line that has the other fields below it, before any blank line.
 fn full_heading_start(lines: [Str]) -> Size? {
-  claim if result is some(start) { start < lines.size }
+  claim if result is some(start) { start < lines.size and starts_field(lines[start], "From:") }
 
   var start = 0, fields_seen = 0
   for at, line in lines {
+    invariant fields_seen == 0 or (start < at and starts_field(lines[start], "From:"))
+
     if is_blank(line) {
       fields_seen = 0
     } else if heading_fields[fields_seen].any(name => starts_field(line, name)) {
@@ -98,7 +113,7 @@ fn full_heading_start(lines: [Str]) -> Size? {
 // Returns the first "On … wrote:" line with an address that's below a word of the author's, and has
 // no marked line below it.
 fn unmarked_quote_start(lines: [Str]) -> Size? {
-  claim if result is some(start) { start < lines.size }
+  claim if result is some(start) { heads_unmarked_text(lines, start) }
 
   last_marked = lines.find_last_where(line => is_quoted(line)) else -1
   var has_own_word = false

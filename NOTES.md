@@ -1,15 +1,13 @@
 # Notes
 
 ## Open questions about the spec
-- **Should a phrase run across the end of the subject, or across a quote that was left out?** The
-  spec has positions rise by exactly one through a message's text, so today it does. The subject
-  "Freight" and the body "Budget is ready" match the phrase "freight budget".
-- **What if an HTML part has a plain one beside it that isn't its alternative,** such as a mailing
-  list's footer? Both are indexed, since the footer alone would lose the message.
+- **Does "another `update` writes nothing" cover the log's own upkeep?** An update with nothing to do
+  reads no mail, and writes no segment and no record. But opening the log rewrites its end mark, and
+  may trim or copy it. That's how it recovers from a crash, so it stays, for the sake of rule 6.
 
 ## Rules that must always hold
-1. A search finds the person who said something: no word from a quoted line, or from its
-   "On … wrote:" line, gets a position.
+1. A search finds the person who said something: no word of a quote that the rules below recognize,
+   or of its heading or "On … wrote:" line, gets a position.
 2. Positions in a message's text rise by exactly one from each counted word to the next.
 3. A phrase matches a message exactly where its words are consecutive, and a proximity query exactly
    where they're within the stated distance.
@@ -17,10 +15,14 @@
 5. Indexing the same file twice leaves the same postings as indexing it once.
 6. A crash in the middle of an update loses nothing that was applied, and leaves an index that works.
 7. My mail is only ever read.
+8. What the author wrote is found, unless one of the quote rules leaves its line out.
+9. An older index that has caught up answers as a fresh one does.
 
 ## Other rules
 - A word is a run of letters and digits, so "Ann's" and "e-mail" are two words each. In Chinese,
   Japanese, Thai, Lao, Khmer and Burmese, each letter is a word.
+- A phrase may run from the subject into the body, or across a quote that was left out. The subject
+  "Freight" and the body "Budget is ready" match "freight budget".
 - A line is marked, and so quoted, if it begins with `>`, after any spaces, or is inside an HTML
   quote. Each part, plain or HTML, is looked at by itself.
 - An "On … wrote:" line is left out if a marked line is next, if it ends the part, or if it has an
@@ -37,6 +39,7 @@
 - It's also quoted to its end from an "On … wrote:" line with a mail address in it, if a word of that
   part is counted above it, and no line below it is marked. "@ann" and "Ann @ home" aren't addresses.
 - In HTML, every `<blockquote>` is a quote, and so is Yahoo's `<div class="yahoo_quoted">`.
+- An HTML part and a plain one that isn't its alternative, such as a list's footer, are both indexed.
 - A blank plain part counts as none. Attachments and attached messages aren't indexed.
 - A malformed message is logged, and indexed as far as it can be read. A date with no known zone is
   taken as UTC.
@@ -49,8 +52,6 @@
 - A folder that can't be read is logged, and keeps the messages that it had in the index.
 - A file is read again when its size, time or inode changes, or if it was indexed under other rules.
   If it then can't be read, it leaves the index.
-- An update with nothing to do reads no mail, and writes no segment and no record. Opening the log,
-  which is how it recovers from a crash, still rewrites its end mark and may copy it.
 - A removed message's words stay in the index's files, unseen, until its segment is next merged.
 - `watch` waits 0.1 s for a burst of changes to settle. It tries again after a minute if the disk is
   full, or a file couldn't be read for a reason other than its mode. Any other failure of the index

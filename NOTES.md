@@ -46,7 +46,10 @@
 - Neighboring words are 1 apart. Between phrases, the distance is from the end of one to the start
   of the other, and they can't overlap, so a word isn't near itself.
 - Matches are ranked by BM25, against the average length of the matching messages. Ties go to the
-  newest, and then by path. A message with no date counts as the oldest.
+  newest, and then by path. Scores are rounded to about nine digits first, so that equal ones tie. A
+  message with no date counts as the oldest.
+- For ranking, a phrase or a NEAR counts as one term. NEAR matches once for each place where its
+  first side has the second within the distance.
 - A message is a regular file, not named with a leading dot, directly in a folder called cur or new.
   Links below the named folders aren't followed. Flags in a file's name, such as T, are ignored.
 - A folder that can't be read is logged, and keeps the messages that it had in the index.

@@ -8,6 +8,8 @@ pub data Hit { message: Message, counts: List<Size> }
 const saturation = 1.2
 const length_weight = 0.75
 
+const noisy_bits = 20  // of the 52 in a score's fraction
+
 // Returns the best match first, and among equals the newest. `frequencies` says how many of the
 // index's `total` messages each clause matches.
 pub fn rank(take hits: List<Hit>, frequencies: [Int], total: Int) -> List<Message> {
@@ -15,7 +17,7 @@ pub fn rank(take hits: List<Hit>, frequencies: [Int], total: Int) -> List<Messag
   average_length = hits.sum(hit => F64(hit.message.word_count)) / F64(hits.size)
   var scored = List<(F64, Message)>()
   for hit in take hits {
-    scored.push((score(hit, rarities, average_length), hit.message))
+    scored.push((rounded(score(hit, rarities, average_length)), hit.message))
   }
 
   scored.sort_by(((points, message)) => (-points, age(message), message.path[..]))
@@ -33,6 +35,12 @@ fn score(hit: Hit, rarities: [F64], average_length: F64) -> F64 {
   }
 
   points
+}
+
+// Equal scores that are reached by different arithmetic can differ in their last bits, and that
+// mustn't decide a tie. This keeps about nine digits.
+fn rounded(points: F64) -> F64 {
+  F64.from_bits((points.bits() + (1 << (noisy_bits - 1))) >> noisy_bits << noisy_bits)
 }
 
 // A message with no date is older than any other.

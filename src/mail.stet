@@ -19,18 +19,51 @@ pub data Mail {
 
 // Reads as much as it can of any input, as a mail viewer does.
 pub fn decode(file: [u8]) -> Mail {
-  (message, flaws) = mime.parse(file, mime.Limits {})
-  var problems = flaws.map(flaw => "{flaw}")
-  var counted = words.split(message.headers.get_text("subject") else "")
-  for text in body_texts(message, edit problems) {
-    for line in quotes.own_lines(text.lines()) { counted.append(words.split(line)) }
+  claim any body_texts(message, _) returned texts {
+    identical(message, mime.parse(file, mime.Limits {}).0)
+      and result.words == counted_words(subject_of(message), texts)
   }
 
+  (message, flaws) = mime.parse(file, mime.Limits {})
+  var problems = flaws.map(flaw => "{flaw}")
+  counted = counted_words(subject_of(message), body_texts(message, edit problems))
   date = date_of(message.headers)
   if date is none { problems.push("it has no valid date") }
   sender = sender_of(message.headers)
   if sender.is_empty() { problems.push("it has no sender") }
   Mail { date, sender, words: counted, problems }
+}
+
+fn subject_of(message: mime.Part) -> Text { message.headers.get_text("subject") else "" }
+
+fn counted_words(subject: Str, texts: [Text]) -> List<Text> {
+  claim result == words.split(subject) + authors_lines(texts).flat_map(line => words.split(line))
+
+  // No word is counted that's only in a quote.
+  claim every word in result {
+    words.split(subject).has(word) or any text in texts {
+      any at, line in text.lines() {
+        quotes.is_own(text.lines(), at)
+          and not line.starts_with(">")
+          and words.split(line).has(word)
+      }
+    }
+  }
+
+  var counted = words.split(subject)
+  for line in authors_lines(texts) { counted.append(words.split(line)) }
+  counted
+}
+
+fn authors_lines(texts: [Text]) -> List<Str> {
+  claim result == texts.flat_map(text => quotes.own_lines(text.lines()))
+  claim every line in result {
+    not line.starts_with(">") and any text in texts {
+      any at, each in text.lines() { each == line and quotes.is_own(text.lines(), at) }
+    }
+  }
+
+  texts.flat_map(text => quotes.own_lines(text.lines()))
 }
 
 // Some programs send a blank plain part beside the HTML, which is as good as none.

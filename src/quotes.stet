@@ -4,8 +4,14 @@ import ./words
 
 const max_attribution_lines = 3  // Mail programs wrap a long "On … wrote:" line.
 
+// Whether this line is the author's own, and no part of a quote or of its heading.
+pub spec fn is_own(lines: [Str], at: Int) -> Bool {
+  0 <= at < history_start(lines) and not is_left_out(lines, at)
+}
+
 // Returns the lines that the author wrote, in order.
 pub fn own_lines(lines: [Str]) -> List<Str> {
+  claim result == range_list(0, lines.size).filter(at => is_own(lines, at)).map(at => lines[at])
   claim every line in result { not is_quoted(line) and not line.starts_with(">") }
   claim every line in result { not is_original_message(line) }
   claim every at in 0..history_start(lines) { is_left_out(lines, at) or result.has(lines[at]) }
@@ -14,6 +20,7 @@ pub fn own_lines(lines: [Str]) -> List<Str> {
 }
 
 fn own_line_numbers(lines: [Str]) -> List<Size> {
+  claim result == range_list(0, lines.size).filter(at => is_own(lines, at))
   claim every at in result { at < lines.size and not is_left_out(lines, at) }
   claim result.is_sorted()
   claim every at in 0..history_start(lines) { result.has(at) == not is_left_out(lines, at) }
@@ -36,6 +43,7 @@ fn is_left_out(lines: [Str], at: Size) -> Bool {
 
 fn is_quoted(line: Str) -> Bool {
   claim if line.starts_with(">") { result }
+  claim if result { line.has('>') }
 
   line.starts_with(">") or unicode.trim(line).starts_with(">")
 }
@@ -180,7 +188,11 @@ fn has_time(line: [u8]) -> Bool {
 
 // Returns how many of the first lines read "On … wrote:" together, or 0 if none do.
 fn wording_size(lines: [Str]) -> Size {
-  claim result <= lines.size
+  claim result <= min(lines.size, 3)
+  claim if result > 0 {
+    unicode.trim(lines[0]).starts_with("On ")
+      and unicode.trim(lines[result - 1]).ends_with("wrote:")
+  }
 
   first = unicode.trim(lines.first() else return 0)
   if not first.starts_with("On ") { return 0 }
@@ -199,3 +211,22 @@ fn wording_size(lines: [Str]) -> Size {
 }
 
 fn ends_sentence(line: Str) -> Bool { line.bytes.last() is some('.' | '!' | '?') }
+
+// "On … wrote:" above a marked line is never taken for the author's own.
+pub proof fn attribution_is_left_out(lines: [Str], at: Size) {
+  require at + 1 < lines.size and lines[at + 1].starts_with(">")
+  require unicode.trim(lines[at]).starts_with("On ") and unicode.trim(lines[at]).ends_with("wrote:")
+  claim not is_own(lines, at)
+}
+
+// A part that has nothing like a quote's mark or heading loses no line.
+pub proof fn plain_prose_is_kept(lines: [Str]) {
+  require every line in lines {
+    not line.has('>')
+      and not unicode.trim(line).ends_with("wrote:")
+      and not starts_field(line, "From:")
+      and not is_original_message(line)
+  }
+
+  claim every at in 0..lines.size { is_own(lines, at) }
+}

@@ -24,6 +24,7 @@ pub type Draft {
   pub readonly messages: Map<Text, Message> = Map(),  // by path, in the order of their slots
   words: Map<Text, postings.Writer> = Map(),
 }
+  claim every path, message in @messages { message.path == path }
 
 pub fn Draft.new() -> Draft { Draft {} }
 
@@ -37,6 +38,16 @@ pub fn Draft.add(edit self, prepared: Prepared) {
   }
 }
 
+// Returns each file's stamp, in the order of their slots.
+pub fn Draft.stamps(self) -> Map<Text, Stamp> {
+  claim result.keys() == @messages.keys()
+  claim every path: Text { result.get(path) == @messages.get(path)?.stamp }
+
+  var stamps = Map<Text, Stamp>()
+  for path, message in @messages { stamps[path] = message.stamp }
+  stamps
+}
+
 pub fn Draft.sorted_words(self) -> List<Text> {
   var words = @words.keys()
   words.sort()
@@ -44,6 +55,8 @@ pub fn Draft.sorted_words(self) -> List<Text> {
 }
 
 pub fn Draft.write_to(self, edit writer: segment.Writer) {
+  claim if succeeds { writer.paths == old writer.paths + @messages.keys() }
+
   for _, message in @messages { _ = writer.add_message(message) }
 
   // allow(slow-guard): it compares two words.

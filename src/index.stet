@@ -4,10 +4,11 @@
 // record is the moment it's applied, so a crash can leave at most a file that nothing refers to.
 import io
 import server/wal
+import ./catalog { Catalog, Change, Files }
 import ./draft { Draft }
 import ./manifest { Manifest, NewSegment, Place, SegmentNumber, Update }
 import ./merging { FanIn }
-import ./segment { Message, Segment, Stamp }
+import ./segment
 
 pub const log_name = "log"
 const owner_only = 0x180           // the mode 600, since mail can be read back from a segment
@@ -16,8 +17,6 @@ const checkpoint_bytes = 64 << 10  // Every search replays the log, so it's kept
 // Another process has the index open for changes.
 pub data Busy {}
 
-pub data Indexed { place: Place, stamp: Stamp }
-
 // Only one process at a time can have an index open for changes.
 pub unique type Index {
   path: Path,
@@ -25,11 +24,11 @@ pub unique type Index {
   folder: io.Folder,
   lock: io.Lock,
   log: wal.BlockingLog,
-  manifest: Manifest,
-  pub readonly files: Map<Text, Indexed>,  // the live messages, by path
+  pub readonly catalog: Catalog,
   // It's ahead of the manifest's after a failed update, whose record a search may have seen.
   next_number: SegmentNumber,
 }
+  claim @next_number >= @catalog.manifest.next_number
 
 // Creates the index if there's none.
 pub fn Index.open(path: Path) -> Index {
@@ -39,84 +38,100 @@ pub fn Index.open(path: Path) -> Index {
   var manifest = Manifest()
   var log = wal.open_blocking(path, log_name, record => manifest.replay(record))
   log.set_checkpoint_size(checkpoint_bytes)
-  var index = Index {
-    path,
-    folder,
-    lock,
-    log,
-    manifest,
-    files: Map(),
-    next_number: manifest.next_number,
-  }
-
-  for number, contents in manifest.segments {
-    slots = contents.live_slots()
-    messages = Segment.open(index.folder, number).messages(slots)
-    for at, message in messages {
-      index.note(message, Place { segment: number, slot: slots[at] })
-    }
-  }
-
+  next_number: SegmentNumber = manifest.next_number
+  catalog = Catalog.load(folder, manifest)
+  var index = Index { path, folder, lock, log, catalog, next_number }
   index.remove_unused_files()
   index
 }
 
-fn Index.note(edit self, message: Message, place: Place) {
-  @files[message.path] = Indexed { place, stamp: message.stamp }
-}
-
 // Removes the messages at the `gone` paths, and adds the draft's, each in place of any earlier one
-// with its path. If it fails, `files` still says what the index holds.
+// with its path. If it fails, the catalog still says what the index holds.
 pub fn Index.update(edit self, draft: Draft, gone: [Text]) {
   // What the index had for a file that's gone, or that's indexed again, is no longer live.
   claim if succeeds {
-    every path, known in old @files {
-      if gone.has(path) or draft.messages.has(path) { not @manifest.is_live(known.place) }
+    every path, known in old @catalog.files {
+      if gone.has(path) or draft.messages.has(path) { not @catalog.manifest.is_live(known.place) }
     }
   }
 
-  paths = draft.messages.keys()
-  removed = (paths + gone).filter_map(path => @files.get(path)?.place)
-  if removed.is_empty() and paths.is_empty() { return }
+  // Each of the draft's files is in the index, a gone one isn't, and the others are as they were.
+  claim if succeeds {
+    every path: Text {
+      if draft.messages.get(path) is some(message) {
+        @catalog.files.get(path)?.stamp == message.stamp
+      } else if gone.has(path) {
+        not @catalog.files.has(path)
+      } else {
+        @catalog.files.get(path) == (old @catalog.files).get(path)
+      }
+    }
+  }
+
+  claim if fails { identical(@catalog, old @catalog) }
+  claim before Index.commit(_, change) { has_written(change) }
+
+  stamps = draft.stamps()
+  removed = @catalog.places_of(stamps.keys() + gone)
+  if removed.is_empty() and stamps.is_empty() { return }
   @remove_unused_files()  // An update that failed may have left one.
-  added = if paths.is_empty() {
+  added = if stamps.is_empty() {
     none
   } else {
     @write_segment((_, edit writer) => draft.write_to(edit writer))
   }
 
-  @commit(Update { added, removed })
-
-  for path in gone { _ = @files.swap_remove(path) }
-  if added is some(new) {
-    for slot, message in draft.messages.values() {
-      @note(message, Place { segment: new.number, slot })
-    }
-  }
+  @commit(Change { update: Update { added, removed }, gone, added: stamps })
 }
 
 // Merges segments until there are few, and removes the old ones. No search's answer changes.
 pub fn Index.compact(edit self, fan_in: FanIn = 8) {
+  claim has_same_files(@catalog.files, old @catalog.files)
+
   loop {
+    invariant has_same_files(@catalog.files, old @catalog.files)
+
     @remove_unused_files()
-    @merge(merging.choose(@manifest, fan_in) else return)
+    @merge(merging.choose(@catalog.manifest, fan_in) else return)
   }
+}
+
+spec fn has_same_files(files: Files, others: Files) -> Bool {
+  every path: Text { files.get(path)?.stamp == others.get(path)?.stamp }
 }
 
 fn Index.merge(edit self, numbers: [SegmentNumber]) {
-  if numbers.all(number => @manifest.segments[number].live_count() == 0) {
-    return @commit(Update { dropped: numbers })
+  // No file is lost or brought back, whether or not it succeeds.
+  claim has_same_files(@catalog.files, old @catalog.files)
+  claim before Index.commit(_, change) { has_written(change) }
+
+  sources = numbers.map(number => (number, @catalog.manifest.segments[number]))
+  if sources.all(((_, contents)) => contents.live_slots().is_empty()) {
+    return @commit(Change { update: Update { dropped: numbers } })
   }
 
-  sources = numbers.map(number => (number, @manifest.segments[number]))
-  var paths = List<Text>()
+  var moved = Map<Text, Place>()
   added =
-    @write_segment((folder, edit writer) => { paths = merging.merge(folder, sources, edit writer) })
-  @commit(Update { added, dropped: numbers })
-  for slot, path in paths { @files[path].place = Place { segment: added.number, slot } }
+    @write_segment((folder, edit writer) => { moved = merging.merge(folder, sources, edit writer) })
+  stamps = @catalog.stamps_of(moved)
+  prove added.size == stamps.size
+  prove every _, known in @catalog.files {
+    numbers.has(known.place.segment) == merging.is_live_in(sources, known.place)
+  }
+
+  prove every path, known in @catalog.files { numbers.has(known.place.segment) == moved.has(path) }
+
+  @commit(Change { update: Update { added, dropped: numbers }, added: stamps })
 }
 
-fn Index.write_segment<E>(
+// Whether the new segment, if there is one, was given the change's files in the order of their
+// slots.
+spec fn has_written(change: Change) -> Bool {
+  change.update.added is none
+    or (last segment.Writer.finish(writer) returned _ and writer.paths == change.added.keys())
+}
+
+inline fn Index.write_segment<E>(
   edit self,
   fill: fn(io.Folder, edit segment.Writer) fails E,
 ) -> NewSegment {
@@ -140,16 +155,25 @@ fn Index.write_segment<E>(
   NewSegment { number, size }
 }
 
-fn Index.commit(edit self, update: Update) {
+fn Index.commit(edit self, change: Change) {
+  proved require @catalog.allows(change)
+  proved require change.update.added is not some(new) or new.number < @next_number
+
   // Nothing is applied in memory that a crash could lose.
-  claim before Manifest.apply(_, _) { wal.BlockingLog.append returned _ }
-  claim if succeeds {
-    every place in update.removed { not @manifest.is_live(place) }
+  claim before Manifest.apply(_, update) {
+    any wal.BlockingLog.append(_, record) returned _ { record == update.record() }
   }
 
-  @log.append(update.record())
-  @manifest.apply(update)
-  @log.checkpoint_if_due(put => put(@manifest.record()))
+  claim if succeeds { change.leads_to(old @catalog.files, @catalog.files) }
+  claim if succeeds {
+    every place in change.update.removed { not @catalog.manifest.is_live(place) }
+  }
+
+  claim if fails { identical(@catalog, old @catalog) }
+
+  @log.append(change.update.record())
+  @catalog.apply(change)
+  @log.checkpoint_if_due(put => put(@catalog.manifest.record()))
 }
 
 // Removes the segments that are no longer needed, or that an update didn't finish.
@@ -158,6 +182,6 @@ fn Index.remove_unused_files(edit self) {
   if not @log.repair() { return }
   for name in @folder.list_names() {
     number = segment.number_of(name) else continue
-    if not @manifest.segments.has(number) { @folder.remove(segment.file_name(number)) }
+    if not @catalog.manifest.segments.has(number) { @folder.remove(segment.file_name(number)) }
   }
 }

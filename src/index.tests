@@ -1,13 +1,14 @@
 import system { FakeDisk, FakeLog }
-import ./postings
+import ./postings { Damaged }
 import ./samples { draft_of }
+import ./segment { Segment }
 
 with Fs, Disk, FileInfo, FileControl = FakeDisk.new(), Log = FakeLog.new()
 
 // Returns the live postings of a word, as they are on disk.
 fn Index.postings_of(self, word: Str) -> List<Text> {
   var found = List<Text>()
-  for number, contents in @manifest.segments {
+  for number, contents in @catalog.manifest.segments {
     stored = Segment.open(@folder, number)
     bytes = stored.postings(word)
     for posting in postings.read(bytes).filter(posting => contents.is_live(posting.slot)) {
@@ -48,10 +49,10 @@ test "what was applied is there after a power loss" {
   var index = Index.open("index")
   index.update(draft_of([("a", "\nword"), ("b", "\nword"), ("c", "\nword")]), [])
   index.update(draft_of([("b", "\nnew word")]), ["a", "unknown"])
-  files = copy index.files
+  files = copy index.catalog.files
   Disk.restart(each(0..10))
   reopened = Index.open("index")
-  expect reopened.files == files and reopened.postings_of("word") == ["b [1]", "c [0]"]
+  expect reopened.catalog.files == files and reopened.postings_of("word") == ["b [1]", "c [0]"]
 }
 
 test "an update that the disk refuses changes nothing, and can be tried again" {
@@ -59,7 +60,7 @@ test "an update that the disk refuses changes nothing, and can be tried again" {
   index.update(draft_of([("a", "\nword")]), [])
   Fs.failing_changes = [each(0..12)]
   index.update(draft_of([("b", "\nword")]), ["a"]) catch _ {
-    expect index.files.keys() == ["a"] and index.postings_of("word") == ["a [0]"]
+    expect index.catalog.files.keys() == ["a"] and index.postings_of("word") == ["a [0]"]
     index.update(draft_of([("b", "\nword")]), ["a"])
   }
 
@@ -118,10 +119,10 @@ test "the log stays short, and its checkpoints lose nothing" {
     index.compact(2)
   }
 
-  files = copy index.files
+  files = copy index.catalog.files
   expect Fs.files["index/log.0"].trim_chars("\0").size < 2000
   Disk.restart(each(0..4))
-  expect Index.open("index").files == files
+  expect Index.open("index").catalog.files == files
 }
 
 test "if the index is removed and made again, its old writer can't harm the new one" {
@@ -139,4 +140,26 @@ test "an index whose files were removed is still held by its writer" {
   _first = Index.open("index")
   for name in io.list_names("index") { io.remove("index/{name}") }
   expect Index.open("index") fails Busy {}
+}
+
+test "an index that has a file twice is damaged, since a removal would miss one of them" {
+  var index = Index.open("index")
+  index.update(draft_of([("a", "\nword")]), [])
+  io.copy_file("index/segment-0", "index/segment-1")
+  index.log.append(Update { added: NewSegment { number: 1, size: 1 } }.record())
+  Disk.restart(0)
+  expect Index.open("index") fails Damaged {}
+}
+
+test "a merge that finds other files than are on record is refused, and loses none" {
+  var index = Index.open("index"), other = Index.open("other")
+  index.update(draft_of([("a", "\nword"), ("b", "\nword")]), [])
+  index.update(draft_of([("c", "\nword"), ("d", "\nword")]), [])
+  (first, second) = each(("d", "c"), ("c", "unknown"), ("c", "a"))
+  other.update(draft_of([(first, "\nword"), (second, "\nword")]), [])
+  io.copy_file("other/segment-0", "index/segment-1")
+
+  before = copy index.catalog
+  expect index.compact(2) fails Damaged {}
+  expect index.catalog == before
 }

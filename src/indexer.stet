@@ -28,8 +28,8 @@ fn Skipped.add(edit self, e: io.Error) {
 pub fn apply(edit index: Index, survey: Survey, max_batch_bytes: Int = batch_bytes) -> Skipped {
   var skipped = Skipped {}
   for _, e in survey.failures { skipped.add(e) }
-  var gone = survey.gone(index.files)
-  stale = survey.stale(name => index.files.get(name)?.stamp)
+  var gone = survey.gone(index.catalog.files)
+  stale = survey.stale(name => index.catalog.files.get(name)?.stamp)
 
   // This finishes a merge that was cut short. Changes come first, as they need much less room.
   if stale.is_empty() and gone.is_empty() { index.compact() }
@@ -40,7 +40,7 @@ pub fn apply(edit index: Index, survey: Survey, max_batch_bytes: Int = batch_byt
 
     // What the index has for a file that changed and can't be read is out of date.
     for file in batch {
-      if index.files.has(file.name) and not gathered.messages.has(file.name) {
+      if index.catalog.files.has(file.name) and not gathered.messages.has(file.name) {
         gone.push(file.name)
       }
     }
@@ -51,7 +51,7 @@ pub fn apply(edit index: Index, survey: Survey, max_batch_bytes: Int = batch_byt
       ("indexed", gathered.messages.size),
       ("removed", gone.size),
       ("waiting", stale.size - done),
-      ("total", index.files.size),
+      ("total", index.catalog.files.size),
     ])
     gone.clear()
     index.compact()

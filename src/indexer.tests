@@ -63,7 +63,7 @@ test "a file that disappears before it's read is passed over" {
   deliver("new/1", "word")
   survey = Survey.of_everything([Root.open("mail")])
   io.remove("mail/new/1")
-  expect apply(edit index, survey) == Skipped {} and index.files.is_empty()
+  expect apply(edit index, survey) == Skipped {} and index.catalog.files.is_empty()
 }
 
 test "a merge that there's no room for doesn't hold up a removal" {

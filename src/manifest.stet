@@ -24,6 +24,11 @@ pub fn Contents.is_live(self, slot: Slot) -> Bool { slot < @size and not @remove
 pub fn Contents.live_count(self) -> Int { @size - @removed.size }
 
 pub fn Contents.live_slots(self) -> List<Slot> {
+  claim every slot: Slot { result.has(slot) == @is_live(slot) }
+  claim every later in 0..result.size {
+    every earlier in 0..later { result[earlier] < result[later] }
+  }
+
   List.filled_by(@size, slot => Slot(slot)).filter(slot => @is_live(slot))
 }
 
@@ -60,6 +65,8 @@ pub fn Manifest.apply(edit self, update: Update) {
 
   // A message that has been removed never comes back.
   claim @next_number >= old @next_number
+  claim @next_number
+    == if update.added is some(added) { added.number + 1 } else { old @next_number }
   claim every place: Place {
     if place.segment < old @next_number and @is_live(place) { (old self).is_live(place) }
   }

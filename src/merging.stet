@@ -1,7 +1,7 @@
 // Every update adds a segment, and every search opens them all. Merging keeps them few, and frees
 // the space of removed messages.
 import io
-import ./manifest { Contents, Manifest, SegmentNumber }
+import ./manifest { Contents, Manifest, Place, SegmentNumber }
 import ./postings { Damaged, Slot }
 import ./segment { Entry, Segment }
 
@@ -58,24 +58,86 @@ fn Input.pass_on(edit self, word: Str, edit merged: postings.Writer) {
   @refill()
 }
 
-// Writes the live messages of the sources as one segment, and returns their paths by slot.
+// Writes the live messages of the sources as one segment. Returns each one's path and its old
+// place, in the order of their new slots.
 pub fn merge(
   folder: io.Folder,
   sources: [(SegmentNumber, Contents)],
   edit writer: segment.Writer,
-) -> List<Text> {
-  var inputs = List<Input>(), paths = List<Text>()
-  for (number, contents) in sources {
-    source = Segment.open(folder, number)
-    var new_slots = List<Slot?>.filled(contents.size, none)
-    slots = contents.live_slots()
-    for at, message in source.messages(slots) {
-      paths.push(message.path)
-      new_slots[slots[at]] = writer.add_message(message)
-    }
+) -> Map<Text, Place> {
+  claim if succeeds { writer.paths == old writer.paths + result.keys() }
 
+  // Every live message is kept, and no removed one comes back.
+  claim if succeeds {
+    every place: Place { has_place(result, place) == is_live_in(sources, place) }
+  }
+
+  var inputs = List<Input>(), moved = Map<Text, Place>()
+  for at, (number, contents) in sources {
+    invariant writer.paths == old writer.paths + moved.keys()
+    invariant every place: Place { has_place(moved, place) == is_live_in(sources[..at], place) }
+
+    source = Segment.open(folder, number)
+    new_slots = copy_messages(source, number, contents, edit writer, edit moved)
     inputs.push(Input { segment: source, new_slots })
   }
+
+  copy_words(edit inputs, edit writer)
+  moved
+}
+
+pub spec fn has_place(moved: Map<Text, Place>, place: Place) -> Bool {
+  any _, each in moved { each == place }
+}
+
+pub spec fn is_live_in(sources: [(SegmentNumber, Contents)], place: Place) -> Bool {
+  any (number, contents) in sources { number == place.segment and contents.is_live(place.slot) }
+}
+
+// Adds a segment's live messages to the writer and to `moved`. Returns their new slots by old slot.
+fn copy_messages(
+  source: Segment,
+  number: SegmentNumber,
+  contents: Contents,
+  edit writer: segment.Writer,
+  edit moved: Map<Text, Place>,
+) -> List<Slot?> {
+  claim if succeeds {
+    old moved.size <= moved.size
+      and moved.keys()[..old moved.size] == (old moved).keys()
+      and writer.paths == old writer.paths + moved.keys()[old moved.size..]
+  }
+
+  claim if succeeds {
+    every place: Place {
+      has_place(moved, place)
+        == (has_place(old moved, place)
+          or (place.segment == number and contents.is_live(place.slot)))
+    }
+  }
+
+  var new_slots = List<Slot?>.filled(contents.size, none)
+  slots = contents.live_slots()
+  for at, message in source.messages(slots) {
+    invariant old moved.size <= moved.size
+      and moved.keys()[..old moved.size] == (old moved).keys()
+      and writer.paths == old writer.paths + moved.keys()[old moved.size..]
+    invariant every place: Place {
+      has_place(moved, place)
+        == (has_place(old moved, place)
+          or (place.segment == number and slots[..at].has(place.slot)))
+    }
+
+    if moved.has(message.path) { fail Damaged {} }
+    moved[message.path] = Place { segment: number, slot: slots[at] }
+    new_slots[slots[at]] = writer.add_message(message)
+  }
+
+  new_slots
+}
+
+fn copy_words(edit inputs: List<Input>, edit writer: segment.Writer) {
+  claim writer.paths == old writer.paths
 
   for edit input in inputs { input.refill() }
   while next_word(inputs) is some(word) {
@@ -85,8 +147,6 @@ pub fn merge(
     // allow(slow-guard): it compares two words.
     if not merged.bytes.is_empty() { writer.add_word(word, merged.bytes) }
   }
-
-  paths
 }
 
 fn next_word(inputs: [Input]) -> Text? {

@@ -66,7 +66,7 @@ fn restore_first_index() {
   // The files have to look unchanged, or they'd be read again for that reason alone.
   index = Index.open("index")
   for name, file in survey().present {
-    saved = index.files[name].stamp
+    saved = index.catalog.files[name].stamp
     expect (saved.size, saved.modified, saved.inode)
       == (file.stamp.size, file.stamp.modified, file.stamp.inode)
   }

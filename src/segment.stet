@@ -56,11 +56,17 @@ pub type Writer {
   entries: List<Entry> = [],
   entry_bytes: Size = 0,
   last_saved_word: Text = "",
+  pub readonly paths: ProofOnly<List<Text>> = proof_only([]),  // of its messages, by slot
 }
+  claim @paths.size == @directory.message_count
 
 pub fn Writer.new(take file: io.File) -> Writer { Writer { file } }
 
 pub fn Writer.add_message(edit self, take message: Message) -> Slot {
+  claim @paths == old @paths + [old message.path]
+  claim if succeeds { result == old @paths.size }
+
+  @paths = proof_only(@paths + [message.path])
   @messages.push(message)
   @directory.message_count += 1
   if @messages.size == messages_per_page { @end_message_page() }
@@ -69,6 +75,7 @@ pub fn Writer.add_message(edit self, take message: Message) -> Slot {
 
 pub fn Writer.add_word(edit self, word: Str, postings: [u8]) {
   require @entries.last() is not some(last) or last.word < word
+  claim @paths == old @paths
 
   size = word.size + postings.size
   if @entry_bytes + size > word_page_bytes { @end_word_page() }
@@ -79,6 +86,7 @@ pub fn Writer.add_word(edit self, word: Str, postings: [u8]) {
 // Ends the file and syncs it, but not its name. Returns how many messages it has.
 pub fn Writer.finish(edit self) -> Size {
   claim if succeeds { io.File.sync returned _ }
+  claim if succeeds { result == old @paths.size }
 
   @end_message_page()
   @end_word_page()
@@ -146,8 +154,13 @@ pub fn Segment.size(self) -> Size { @directory.message_count }
 
 // Returns the messages in these slots. It's quickest if they're in order.
 pub fn Segment.messages(self, slots: [Slot]) -> List<Message> {
+  claim if succeeds { result.size == slots.size }
+
   var found = List<Message>()
-  for run in slots.chunks_by(slot => slot / messages_per_page) {
+  runs = slots.chunks_by(slot => slot / messages_per_page)
+  for at, run in runs {
+    invariant found.size == runs[..at].sum(each => each.size)
+
     extent = @directory.message_pages.get(run[0] / messages_per_page) else fail Damaged {}
     page = bytes.try_decode<MessagePage>(read_page(@file, extent)) else fail Damaged {}
     for slot in run {

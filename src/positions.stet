@@ -3,6 +3,7 @@
 // The positions of one word in one message.
 pub type Positions { pub readonly list: List<Size> = [] }
   claim @list.is_sorted()
+  claim every at in 1..@list.size { @list[at - 1] < @list[at] }
 
 pub fn Positions.new() -> Positions { Positions {} }
 

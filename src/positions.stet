@@ -25,7 +25,7 @@ spec fn includes(positions: Positions, position: Int) -> Bool {
   any each in positions.list { each == position }
 }
 
-spec fn is_at(found: WordPositions, word: Text, position: Int) -> Bool {
+pub spec fn is_at(found: WordPositions, word: Text, position: Int) -> Bool {
   found.get(word) is some(positions) and includes(positions, position)
 }
 
@@ -36,12 +36,19 @@ spec fn is_numbering(found: WordPositions, words: [Text]) -> Bool {
   }
 }
 
+// Whether `found` has this word just where the text does. It may lack the text's other words.
+pub spec fn numbers(found: WordPositions, word: Text, text: [Text]) -> Bool {
+  every position: Size {
+    is_at(found, word, position) == (position < text.size and text[position] == word)
+  }
+}
+
 spec fn has_phrase_at(found: WordPositions, phrase: [Text], start: Int) -> Bool {
   every offset in 0..phrase.size { is_at(found, phrase[offset], start + offset) }
 }
 
 // Whether two phrases that start at these positions are apart, but by no more than the distance.
-spec fn are_within(
+pub spec fn are_within(
   start: Int,
   size: Int,
   other_start: Int,
@@ -189,6 +196,15 @@ pub proof fn near_matches_words_within_distance(
   phrases_agree(words, of_words(words), second)
 }
 
+// A search only has the positions of its own words, and these say that that's enough.
+pub proof fn phrase_matches_text(found: WordPositions, phrase: Phrase, text: [Text]) {
+  require text.size <= 1 << 48
+  require every word in phrase { numbers(found, word, text) }
+  claim every start: Size {
+    has_phrase_at(found, phrase, start) == reads(text, phrase, start)
+  }
+}
+
 proof fn phrases_agree(words: [Text], found: WordPositions, phrase: Phrase) {
   require is_numbering(found, words)
   claim every start: Size {
@@ -196,7 +212,8 @@ proof fn phrases_agree(words: [Text], found: WordPositions, phrase: Phrase) {
   }
 }
 
-spec fn reads(words: [Text], phrase: [Text], start: Int) -> Bool {
+// Whether the text has the phrase's words one after another, from this one on.
+pub spec fn reads(words: [Text], phrase: [Text], start: Int) -> Bool {
   0 <= start <= words.size - phrase.size
     and every offset in 0..phrase.size { words[start + offset] == phrase[offset] }
 }

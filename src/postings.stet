@@ -92,6 +92,14 @@ spec fn slot_after(bytes: [u8], next: Int) -> Int? {
   slot_after(bytes[size..], first.slot + 1)
 }
 
+// Whether a word's postings give this slot just the positions at which the text has that word.
+pub spec fn records(stored: [Stored], slot: Slot, word: Text, text: [Text]) -> Bool {
+  every position: Size {
+    (any each in stored { each.slot == slot and unpacked(each.packed, 0).has(position) })
+      == (position < text.size and text[position] == word)
+  }
+}
+
 pub type Writer { pub readonly bytes: List<u8> = [], next_slot: Int = 0 }
   claim @next_slot >= 0 and slot_after(@bytes, 0) == @next_slot
 

@@ -60,8 +60,30 @@ fn end_phrase(edit tokens: List<Token>, edit phrase: List<Text>) {
   if Phrase.of(replace(edit phrase, [])) is some(finished) { tokens.push(:phrase(finished)) }
 }
 
+// What a clause means, in terms of a message's counted words alone.
+pub spec fn Clause.matches(self, text: [Text]) -> Bool {
+  match self {
+    :phrase(phrase) => any start: Size { positions.reads(text, phrase, start) }
+    :near(first, second, distance) => any start: Size {
+      positions.reads(text, first, start) and any other: Size {
+        positions.reads(text, second, other)
+          and positions.are_within(start, first.size, other, second.size, distance)
+      }
+    }
+  }
+}
+
+pub spec fn Clause.needs(self, word: Text) -> Bool {
+  match self {
+    :phrase(phrase) => phrase.has(word)
+    :near(first, second, _) => first.has(word) or second.has(word)
+  }
+}
+
 // Returns the words that a message needs in order to match, each once.
 pub fn Clause.words(self) -> List<Text> {
+  claim every word: Text { result.has(word) == @needs(word) }
+
   match self {
     :phrase(phrase) => Set.of(phrase).keys()
     :near(first, second, _) => Set.of(first + second).keys()
@@ -70,8 +92,29 @@ pub fn Clause.words(self) -> List<Text> {
 
 // Returns how many times the clause matches in a message.
 pub fn Clause.count_in(self, found: WordPositions) -> Size {
+  claim every text: List<Text> {
+    if every word: Text { not @needs(word) or positions.numbers(found, word, text) } {
+      (result > 0) == @matches(text)
+    }
+  } by {
+    if every word: Text { not @needs(word) or positions.numbers(found, word, text) } {
+      match self {
+        :phrase(phrase) => positions.phrase_matches_text(found, phrase, text)
+        :near(first, second, _) => {
+          positions.phrase_matches_text(found, first, text)
+          positions.phrase_matches_text(found, second, text)
+        }
+      }
+    }
+  }
+
   match self {
     :phrase(phrase) => positions.phrase_starts(found, phrase).size
     :near(first, second, distance) => positions.near_starts(found, first, second, distance).size
   }
+}
+
+pub proof fn match_has_every_word(clause: Clause, text: [Text]) {
+  require clause.matches(text)
+  claim every word: Text { not clause.needs(word) or text.has(word) }
 }

@@ -4,7 +4,7 @@ import tasks
 import server/wal
 import ./index
 import ./manifest { Contents, Manifest }
-import ./positions { WordPositions }
+import ./positions { Positions, WordPositions }
 import ./postings { Damaged, Posting, Slot }
 import ./query { Clause, Query }
 import ./ranking { Hit }
@@ -68,35 +68,204 @@ fn read_manifest(folder: Path) -> Manifest {
   }
 }
 
+// Whether all the postings that were read give this slot the positions of this text's words.
+spec fn was_read_as(slot: Slot, text: [Text]) -> Bool {
+  every Segment.postings(_, word) returned bytes {
+    postings.records(postings.stored_in(bytes, 0), slot, word, text)
+  }
+}
+
 // Returns how many times the clause matches in each live message where it does.
 fn count_matches(source: Source, clause: Clause) -> Map<Slot, Size> {
+  claim before Segment.postings(segment, _) { identical(segment, source.segment) }
   claim if succeeds {
     every slot, _ in result { source.contents.is_live(slot) }
   }
 
+  claim every slot: Slot {
+    every text: List<Text> {
+      if succeeds and was_read_as(slot, text) {
+        result.has(slot) == (source.contents.is_live(slot) and clause.matches(text))
+      }
+    }
+  }
+
   words = clause.words()
-  stored = words.map(word => source.segment.postings(word))
-  lists = stored.map(bytes => postings.read(bytes))
+  var stored = List<List<u8>>()
+  for at, word in words {
+    invariant stored.size == at
+    invariant every slot: Slot {
+      every text: List<Text> {
+        if was_read_as(slot, text) {
+          every done in 0..at {
+            postings.records(postings.stored_in(stored[done], 0), slot, words[done], text)
+          }
+        }
+      }
+    }
+
+    stored.push(source.segment.postings(word))
+  }
+
+  var lists = List<List<Posting>>()
+  for at, bytes in stored {
+    invariant lists.size == at
+    invariant every done in 0..at {
+      postings.are_in_order(lists[done])
+        and postings.as_stored(lists[done]) == postings.stored_in(stored[done], 0)
+    }
+
+    lists.push(postings.read(bytes))
+  }
+
+  count_in_postings(source.contents, clause, words, lists)
+}
+
+spec fn all_record(lists: [List<Posting>], slot: Slot, words: [Text], text: [Text]) -> Bool {
+  lists.size == words.size and every at in 0..lists.size {
+    postings.records(postings.as_stored(lists[at]), slot, words[at], text)
+  }
+}
+
+// `lists` has the postings of each of the clause's words.
+fn count_in_postings(
+  contents: Contents,
+  clause: Clause,
+  words: [Text],
+  lists: [List<Posting>],
+) -> Map<Slot, Size> {
+  proved require lists.size == words.size and every list in lists { postings.are_in_order(list) }
+  proved require every word: Text { words.has(word) == clause.needs(word) }
+  claim if succeeds {
+    every slot, _ in result { contents.is_live(slot) }
+  }
+
+  claim every slot: Slot {
+    every text: List<Text> {
+      if succeeds and all_record(lists, slot, words, text) {
+        result.has(slot) == (contents.is_live(slot) and clause.matches(text))
+      }
+    }
+  }
+
   rarest = lists.min_by(list => list.size) else panic("a clause has a word")
   var counts = Map<Slot, Size>()
-  for posting in rarest {
-    if not source.contents.is_live(posting.slot) { continue }
-    found = positions_in(posting.slot, words, lists) else continue
-    count = clause.count_in(found)
+  for at, posting in rarest {
+    invariant every slot, _ in counts { contents.is_live(slot) }
+    invariant every slot: Slot {
+      every text: List<Text> {
+        if all_record(lists, slot, words, text) {
+          counts.has(slot)
+            == (contents.is_live(slot)
+              and clause.matches(text)
+              and any done in 0..at { rarest[done].slot == slot })
+        }
+      }
+    }
+
+    if not contents.is_live(posting.slot) { continue }
+    count = count_in_message(posting.slot, clause, words, lists)
     if count > 0 { counts[posting.slot] = count }
+  }
+
+  prove every slot: Slot {
+    every text: List<Text> {
+      if all_record(lists, slot, words, text) and clause.matches(text) {
+        any posting in rarest { posting.slot == slot }
+      }
+    }
+  } by {
+    match_is_in_every_list(slot, clause, words, lists, text)
   }
 
   counts
 }
 
+proof fn match_is_in_every_list(
+  slot: Slot,
+  clause: Clause,
+  words: [Text],
+  lists: [List<Posting>],
+  text: List<Text>,
+) {
+  require every word: Text { words.has(word) == clause.needs(word) }
+  require text.size <= 1 << 48
+  require all_record(lists, slot, words, text) and clause.matches(text)
+  claim every list in lists {
+    any posting in list { posting.slot == slot }
+  }
+
+  query.match_has_every_word(clause, text)
+  prove every at in 0..lists.size {
+    any posting in lists[at] { posting.slot == slot }
+  } by {
+    prove text.has(words[at])
+    if text.find_where(word => word == words[at]) is some(position) {
+      prove any each in postings.as_stored(lists[at]) {
+        each.slot == slot and postings.unpacked(each.packed, 0).has(position)
+      }
+    }
+  }
+}
+
+fn count_in_message(slot: Slot, clause: Clause, words: [Text], lists: [List<Posting>]) -> Size {
+  proved require lists.size == words.size and every list in lists { postings.are_in_order(list) }
+  proved require every word: Text { words.has(word) == clause.needs(word) }
+  claim every text: List<Text> {
+    if succeeds and all_record(lists, slot, words, text) { (result > 0) == clause.matches(text) }
+  } by {
+    if all_record(lists, slot, words, text) and clause.matches(text) {
+      match_is_in_every_list(slot, clause, words, lists, text)
+    }
+  }
+
+  clause.count_in(positions_in(slot, words, lists) else return 0)
+}
+
 // Returns where these words are in one message, or none unless it has them all.
 fn positions_in(slot: Slot, words: [Text], lists: [List<Posting>]) -> WordPositions? {
+  proved require lists.size == words.size and every list in lists { postings.are_in_order(list) }
+  claim if succeeds and result is none {
+    any list in lists {
+      every posting in list { posting.slot != slot }
+    }
+  }
+
+  claim every text: List<Text> {
+    if succeeds and result is some(found) and all_record(lists, slot, words, text) {
+      every word in words { positions.numbers(found, word, text) }
+    }
+  }
+
   var found = WordPositions()
   for at, list in lists {
-    posting = try list.get(list.partition_point(each => each.slot < slot))
-    if posting.slot != slot { return none }
-    found[words[at]] = postings.unpack(posting.packed)
+    invariant every text: List<Text> {
+      if all_record(lists, slot, words, text) {
+        every word in words[..at] { positions.numbers(found, word, text) }
+      }
+    }
+
+    found[words[at]] = try positions_of(slot, list)
   }
 
   found
+}
+
+fn positions_of(slot: Slot, list: [Posting]) -> Positions? {
+  proved require postings.are_in_order(list)
+  claim if succeeds and result is none {
+    every posting in list { posting.slot != slot }
+  }
+
+  claim if succeeds and result is some(found) {
+    every position: Size {
+      found.list.has(position) == any each in postings.as_stored(list) {
+        each.slot == slot and postings.unpacked(each.packed, 0).has(position)
+      }
+    }
+  }
+
+  posting = try list.get(list.partition_point(each => each.slot < slot))
+  if posting.slot != slot { return none }
+  postings.unpack(posting.packed)
 }

@@ -13,17 +13,29 @@ const noisy_bits = 20  // of the 52 in a score's fraction
 // Returns the best match first, and among equals the newest. `frequencies` says how many of the
 // index's `total` messages each clause matches.
 pub fn rank(take hits: List<Hit>, frequencies: [Int], total: Int) -> List<Message> {
+  // No match is lost or repeated.
+  claim is_permutation(result, (old hits).map(hit => hit.message))
+
   rarities = frequencies.map(n => (1.0 + (F64(total - n) + 0.5) / (F64(n) + 0.5)).ln())
   average_length = hits.sum(hit => F64(hit.message.word_count)) / F64(hits.size)
   var scored = List<(F64, Message)>()
-  for hit in take hits {
+  for at, hit in take hits {
+    invariant scored.map(each => each.1) == (old hits)[..at].map(each => each.message)
+
     scored.push((rounded(score(hit, rarities, average_length)), hit.message))
   }
 
   scored.sort_by(((points, message)) => (-points, age(message), message.path[..]))
 
   var ranked = List<Message>()
-  for (_, message) in take scored { ranked.push(message) }
+  spec sorted = scored
+  prove is_permutation(sorted.map(each => each.1), (old hits).map(hit => hit.message))
+  for at, (_, message) in take scored {
+    invariant ranked == sorted[..at].map(each => each.1)
+
+    ranked.push(message)
+  }
+
   ranked
 }
 

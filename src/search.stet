@@ -16,18 +16,115 @@ const retry_delay = 10ms
 
 // Returns the messages that match, best first.
 pub fn run(folder: Path, clauses: Query) -> List<Message> {
-  sources = open_sources(folder)
-  var hits = List<Hit>(), frequencies = List.filled(clauses.size, 0)
-  for source in sources {
-    counts = clauses.map(clause => count_matches(source, clause))
-    for clause, by_slot in counts { frequencies[clause] += by_slot.size }
-    slots = counts[0].keys().filter(slot => counts.all(by_slot => by_slot.has(slot)))
-    for at, message in take source.segment.messages(slots) {
-      hits.push(Hit { message, counts: counts.map(by_slot => by_slot[slots[at]]) })
+  claim never uses files except [files.read]
+
+  // It returns the hits of every segment, and nothing else.
+  claim if succeeds {
+    any open_sources(_) returned sources {
+      every source in sources {
+        any hits_in(searched, asked, _) returned _ {
+          identical(searched, source) and asked == clauses
+        }
+      }
     }
   }
 
+  claim if succeeds {
+    every hits_in(_, _, _) returned hits {
+      every hit in hits { result.has(hit.message) }
+    }
+  }
+
+  claim if succeeds {
+    every message in result {
+      any hits_in(_, _, _) returned hits {
+        any hit in hits { hit.message == message }
+      }
+    }
+  }
+
+  sources = open_sources(folder)
+  var hits = List<Hit>(), frequencies = List.filled(clauses.size, 0)
+  for at, source in sources {
+    invariant every done in sources[..at] {
+      any hits_in(searched, asked, _) returned _ { identical(searched, done) and asked == clauses }
+    }
+
+    invariant every hits_in(_, _, _) returned found {
+      every hit in found { hits.has(hit) }
+    }
+
+    invariant every hit in hits {
+      any hits_in(_, _, _) returned found { found.has(hit) }
+    }
+
+    hits.append(hits_in(source, clauses, edit frequencies))
+  }
+
   ranking.rank(hits, frequencies, sources.sum(source => source.contents.live_count()))
+}
+
+// Returns one segment's messages that match every clause, and adds to each clause's frequency.
+fn hits_in(source: Source, clauses: Query, edit frequencies: List<Int>) -> List<Hit> {
+  claim before Segment.messages(segment, slots) {
+    identical(segment, source.segment) and every slot in slots { source.contents.is_live(slot) }
+  }
+
+  claim before Segment.messages(_, slots) {
+    every slot: Slot {
+      every text: List<Text> {
+        if was_read_as(slot, text) {
+          slots.has(slot)
+            == (source.contents.is_live(slot) and every clause in clauses { clause.matches(text) })
+        }
+      }
+    }
+  }
+
+  claim if succeeds {
+    any Segment.messages(_, _) returned messages { result.map(hit => hit.message) == messages }
+  }
+
+  var counts = List<Map<Slot, Size>>()
+  for at, clause in clauses {
+    invariant counts.size == at
+    invariant every by_slot in counts {
+      every slot, _ in by_slot { source.contents.is_live(slot) }
+    }
+
+    invariant every slot: Slot {
+      every text: List<Text> {
+        if was_read_as(slot, text) {
+          every done in 0..at {
+            counts[done].has(slot)
+              == (source.contents.is_live(slot) and clauses[done].matches(text))
+          }
+        }
+      }
+    }
+
+    counts.push(count_matches(source, clause))
+  }
+
+  for clause, by_slot in counts { frequencies[clause] += by_slot.size }
+  slots = slots_in_all(counts)
+  var hits = List<Hit>()
+  for at, message in take source.segment.messages(slots) {
+    hits.push(Hit { message, counts: counts.map(by_slot => by_slot[slots[at]]) })
+  }
+
+  hits
+}
+
+fn slots_in_all(counts: [Map<Slot, Size>]) -> List<Slot> {
+  require counts.size > 0
+  claim every slot: Slot {
+    result.has(slot) == every by_slot in counts { by_slot.has(slot) }
+  }
+
+  claim result.all_distinct(slot => slot)
+
+  counts[0].keys().filter(slot => counts.all(by_slot => by_slot.has(slot)))
 }
 
 // Opens the segments of one manifest, so that the whole search sees the index at one moment.

@@ -1,13 +1,32 @@
 // Gathers the postings of some messages in memory, and saves them as a segment.
 import ./mail { Mail }
 import ./positions
-import ./postings
+import ./postings { Slot, Stored }
 import ./segment { Message, Stamp }
 
 // A message that's ready to be added. Making one is most of the work, and any core can do it.
-pub type Prepared { pub readonly message: Message, packed: List<(Text, List<u8>)> }
+pub type Prepared {
+  pub readonly message: Message,
+  packed: List<(Text, List<u8>)>,
+  pub readonly text: ProofOnly<List<Text>>,  // the counted words
+}
+  // It has each of the text's words once, with just the positions at which the text has it.
+  claim @packed.all_distinct(each => each.0)
+  claim every word in @text {
+    any each in @packed { each.0 == word }
+  }
+  claim every (word, packed) in @packed { has_positions(packed, word, @text) }
+
+spec fn has_positions(packed: [u8], word: Text, text: [Text]) -> Bool {
+  every position: Size {
+    postings.unpacked(packed, 0).has(position) == (position < text.size and text[position] == word)
+  }
+}
 
 pub fn prepare(path: Str, stamp: Stamp, mail: Mail) -> Prepared {
+  claim result.text == mail.words and result.message.word_count == mail.words.size
+  claim result.message.path == path and result.message.stamp == stamp
+
   Prepared {
     message: Message {
       path,
@@ -17,25 +36,61 @@ pub fn prepare(path: Str, stamp: Stamp, mail: Mail) -> Prepared {
       word_count: mail.words.size,
     },
     packed: positions.of_words(mail.words).map((word, found) => (word, postings.pack(found))),
+    text: proof_only(mail.words),
   }
 }
 
 pub type Draft {
   pub readonly messages: Map<Text, Message> = Map(),  // by path, in the order of their slots
-  words: Map<Text, postings.Writer> = Map(),
+  words: Words = Map(),
+  pub readonly texts: ProofOnly<List<List<Text>>> = proof_only([]),  // by slot
 }
   claim every path, message in @messages { message.path == path }
+  claim @texts.size == @messages.size
+  // A message's postings depend only on its own counted words.
+  claim every word: Text {
+    every slot, text in @texts { postings.records(stored_for(@words, word), slot, word, text) }
+  }
+  claim every word: Text {
+    every stored in stored_for(@words, word) { stored.slot < @texts.size }
+  }
+
+type Words = Map<Text, postings.Writer>
+
+spec fn stored_for(words: Words, word: Text) -> [Stored] {
+  if words.get(word) is some(writer) { postings.stored_in(writer.bytes, 0) } else { [] }
+}
 
 pub fn Draft.new() -> Draft { Draft {} }
 
 pub fn Draft.add(edit self, prepared: Prepared) {
   require not @messages.has(prepared.message.path)
+  claim @texts == old @texts + [prepared.text]
+  claim @messages.values() == (old @messages).values() + [prepared.message]
 
   slot = @messages.size
   @messages[prepared.message.path] = prepared.message
-  for (word, packed) in prepared.packed {
-    @words.get_or_insert(word, postings.Writer()).add(slot, packed)
+  add_postings(edit @words, slot, prepared.packed)
+  @texts = proof_only(@texts + [prepared.text])
+}
+
+fn add_postings(edit words: Words, slot: Slot, packed: [(Text, List<u8>)]) {
+  claim every word: Text {
+    stored_for(words, word) == stored_for(old words, word) + added_for(packed, word, slot)
   }
+
+  for at, (word, positions_of_word) in packed {
+    invariant every other: Text {
+      stored_for(words, other)
+        == stored_for(old words, other) + added_for(packed[..at], other, slot)
+    }
+
+    words.get_or_insert(word, postings.Writer()).add(slot, positions_of_word)
+  }
+}
+
+spec fn added_for(packed: [(Text, List<u8>)], word: Text, slot: Slot) -> [Stored] {
+  packed.filter(each => each.0 == word).map(each => Stored { slot, packed: each.1 })
 }
 
 // Returns each file's stamp, in the order of their slots.
@@ -55,6 +110,16 @@ pub fn Draft.sorted_words(self) -> List<Text> {
 }
 
 pub fn Draft.write_to(self, edit writer: segment.Writer) {
+  claim before segment.Writer.add_word(_, word, bytes) {
+    @words.get(word) is some(stored) and bytes == stored.bytes
+  }
+
+  claim if succeeds {
+    every word, _ in @words {
+      any segment.Writer.add_word(_, written, _) returned _ { written == word }
+    }
+  }
+
   claim if succeeds { writer.paths == old writer.paths + @messages.keys() }
 
   for _, message in @messages { _ = writer.add_message(message) }

@@ -17,6 +17,9 @@ import ./search
 import ./segment { Message }
 import ./watcher
 
+// Only the index's own code changes files, so the code that's given mail's paths only reads them.
+claim never uses files except [files.read, Index.open, Index.update, Index.compact]
+
 // Finds phrases and nearby words in maildir folders, leaving out quoted replies.
 data Options {
   index: cli.File?,  // where the index is kept, if not in ~/.local/share/mailsearch

@@ -54,14 +54,15 @@ spec fn Update.adds(self, place: Place) -> Bool {
   @added is some(added) and place.segment == added.number and place.slot < added.size
 }
 
+spec fn Manifest.is_live_after(self, update: Update, place: Place) -> Bool {
+  (@is_live(place) or update.adds(place))
+    and not update.removed.has(place)
+    and not update.dropped.has(place.segment)
+}
+
 pub fn Manifest.apply(edit self, update: Update) {
   require @can_apply(update)
-  claim every place: Place {
-    @is_live(place)
-      == (((old self).is_live(place) or update.adds(place))
-        and not update.removed.has(place)
-        and not update.dropped.has(place.segment))
-  }
+  claim every place: Place { @is_live(place) == (old self).is_live_after(update, place) }
 
   // A message that has been removed never comes back.
   claim @next_number >= old @next_number
@@ -119,11 +120,31 @@ type Record = snapshot(Manifest) | update(Update)
 
 Record is Bytes
 
-pub fn Update.record(self) -> List<u8> { bytes.encode(Record.update(self)) }
-pub fn Manifest.record(self) -> List<u8> { bytes.encode(Record.snapshot(self)) }
+pub fn Update.record(self) -> List<u8> {
+  claim bytes.spells(result, Record.update(self))
+
+  bytes.encode(Record.update(self))
+}
+
+pub fn Manifest.record(self) -> List<u8> {
+  claim bytes.spells(result, Record.snapshot(self))
+
+  bytes.encode(Record.snapshot(self))
+}
 
 // Applies one of the log's records, or returns false if it makes no sense.
 pub fn Manifest.replay(edit self, record: [u8]) -> Bool {
+  // An update's record does what the update did, and a snapshot restores what was saved.
+  claim every update: Update {
+    if bytes.spells(record, Record.update(update)) and (old self).can_apply(update) {
+      result and every place: Place { @is_live(place) == (old self).is_live_after(update, place) }
+    }
+  }
+
+  claim every saved: Manifest {
+    if bytes.spells(record, Record.snapshot(saved)) { result and self == saved }
+  }
+
   match take bytes.try_decode<Record>(record) else return false {
     :snapshot(saved) => self = saved
     :update(update) if @can_apply(update) => @apply(update)

@@ -16,8 +16,6 @@ const retry_delay = 10ms
 
 // Returns the messages that match, best first.
 pub fn run(folder: Path, clauses: Query) -> List<Message> {
-  claim never uses files except [files.read]
-
   // It returns the hits of every segment, and nothing else.
   claim if succeeds {
     any open_sources(_) returned sources {

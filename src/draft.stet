@@ -67,6 +67,10 @@ pub fn Draft.add(edit self, prepared: Prepared) {
   require not @messages.has(prepared.message.path)
   claim @texts == old @texts + [prepared.text]
   claim @messages.values() == (old @messages).values() + [prepared.message]
+  claim every path, message in @messages {
+    (path == prepared.message.path and message == prepared.message)
+      or (old @messages).get(path) == message
+  }
 
   slot = @messages.size
   @messages[prepared.message.path] = prepared.message

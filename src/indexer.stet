@@ -3,10 +3,12 @@ import cores
 import io
 import logging
 import tasks
+import ./catalog { Files }
 import ./draft { Draft, Prepared }
 import ./index { Index }
 import ./mail
 import ./maildirs { MailFile, Survey }
+import ./segment { Stamp }
 
 // A batch is held in memory, and applied as one update. So its size limits both the memory that's
 // needed and the work that a crash wastes.
@@ -26,25 +28,54 @@ fn Skipped.add(edit self, e: io.Error) {
 }
 
 pub fn apply(edit index: Index, survey: Survey, max_batch_bytes: Int = batch_bytes) -> Skipped {
+  // A file that the survey found to be gone has left the index.
+  claim if succeeds {
+    every name in survey.gone(old index.catalog.files) { not index.catalog.files.has(name) }
+  }
+
+  // No entry is left from an older version of a file that it saw, or from other rules.
+  claim if succeeds {
+    every name, file in survey.present {
+      is_current_or_absent(index.catalog.files, name, file.stamp)
+    }
+  }
+
+  // A file that it didn't look at is still there, even after a failure.
+  claim every name, known in old index.catalog.files {
+    if not survey.gone(old index.catalog.files).has(name) and not survey.present.has(name) {
+      index.catalog.files.get(name)?.stamp == known.stamp
+    }
+  }
+
   var skipped = Skipped {}
   for _, e in survey.failures { skipped.add(e) }
   var gone = survey.gone(index.catalog.files)
+  spec all_gone = gone
   stale = survey.stale(name => index.catalog.files.get(name)?.stamp)
 
   // This finishes a merge that was cut short. Changes come first, as they need much less room.
   if stale.is_empty() and gone.is_empty() { index.compact() }
   var done = 0
   while done < stale.size or not gone.is_empty() {
+    invariant 0 <= done <= stale.size
+    invariant every name in gone { all_gone.has(name) }
+    invariant every name in all_gone { gone.has(name) or not index.catalog.files.has(name) }
+    invariant every name, file in survey.present {
+      is_current_or_absent(index.catalog.files, name, file.stamp)
+        or any at in done..stale.size { stale[at].name == name }
+    }
+
+    invariant every name, known in old index.catalog.files {
+      all_gone.has(name)
+        or survey.present.has(name)
+        or index.catalog.files.get(name)?.stamp == known.stamp
+    }
+
     batch = first_batch(stale[done..], max_batch_bytes)
     gathered = read_batch(batch, edit skipped)
 
     // What the index has for a file that changed and can't be read is out of date.
-    for file in batch {
-      if index.catalog.files.has(file.name) and not gathered.messages.has(file.name) {
-        gone.push(file.name)
-      }
-    }
-
+    gone.append(unread(batch, gathered, index.catalog.files))
     index.update(gathered, gone)
     done += batch.size
     logging.log(:info, "updated the index", numbers: [
@@ -60,7 +91,27 @@ pub fn apply(edit index: Index, survey: Survey, max_batch_bytes: Int = batch_byt
   skipped
 }
 
+spec fn is_current_or_absent(files: Files, name: Text, stamp: Stamp) -> Bool {
+  files.get(name) is not some(known) or known.stamp == stamp
+}
+
+// Returns the files that are in the index and the batch, but not in its draft.
+fn unread(batch: [MailFile], gathered: Draft, indexed: Files) -> List<Text> {
+  claim every name: Text {
+    result.has(name)
+      == (indexed.has(name)
+        and not gathered.messages.has(name)
+        and any file in batch { file.name == name })
+  }
+
+  batch
+    .map(file => copy file.name)
+    .filter(name => indexed.has(name) and not gathered.messages.has(name))
+}
+
 fn first_batch(files: [MailFile], max_bytes: Int) -> [MailFile] {
+  claim result.size <= files.size and every at, file in result { identical(file, files[at]) }
+
   var room = max_bytes
   for at, file in files {
     if file.stamp.size >= room - overhead_per_file { return files[..at + 1] }
@@ -71,9 +122,27 @@ fn first_batch(files: [MailFile], max_bytes: Int) -> [MailFile] {
 }
 
 fn read_batch(files: [MailFile], edit skipped: Skipped) -> Draft {
+  claim if succeeds { is_read_from(result, files) }
+
   var gathered = Draft()
   for round in files.chunks(files_per_round) {
-    for at, reading in cores.map(round, file => read_file(file)) {
+    invariant is_read_from(gathered, files)
+
+    readings = cores.map(round, file => read_file(file))
+    prove readings.size == round.size
+    prove every at, reading in readings {
+      if reading is :ready(prepared, _) {
+        prepared.message.path == round[at].name and prepared.message.stamp == round[at].stamp
+      }
+    }
+
+    prove every each in round {
+      any file in files { file.name == each.name and file.stamp == each.stamp }
+    }
+
+    for at, reading in readings {
+      invariant is_read_from(gathered, files)
+
       name = round[at].name
       match reading {
         :ready(prepared, problems) => {
@@ -101,7 +170,25 @@ fn read_batch(files: [MailFile], edit skipped: Skipped) -> Draft {
   gathered
 }
 
+spec fn is_read_from(gathered: Draft, files: [MailFile]) -> Bool {
+  every path, message in gathered.messages {
+    any file in files { file.name == path and file.stamp == message.stamp }
+  }
+}
+
 fn read_file(file: MailFile) -> Reading {
+  claim if result is :ready(prepared, _) {
+    prepared.message.path == file.name and prepared.message.stamp == file.stamp
+  }
+
+  claim if result is :ready(prepared, _) {
+    any mail.decode(decoded_file) returned decoded {
+      prepared.text == decoded.words and any io.read(path, _) returned contents {
+        path == file.path and contents == decoded_file
+      }
+    }
+  }
+
   contents = io.read(file.path) catch e { return :unreadable(e) }
 
   // Anyone can send mail. A message that hit a bug would otherwise stop every later run too.

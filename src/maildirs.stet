@@ -36,6 +36,9 @@ pub type Survey {
   files: Set<Text> = Set(),
   folders: Set<Text> = Set(),
 }
+  claim every name, file in @present {
+    file.name == name and file.stamp.rules_version == mail.rules_version
+  }
 
 pub fn Survey.new() -> Survey { Survey {} }
 
@@ -118,6 +121,11 @@ fn Survey.note_failure(edit self, name: Str, e: io.Error) {
 
 // Returns the files that the index lacks, has an older version of, or read by other rules.
 pub fn Survey.stale(self, indexed_stamp: fn(Str) -> Stamp?) -> List<MailFile> {
+  claim every file in result { @present.get(file.name)?.stamp == file.stamp }
+  claim every name, file in @present {
+    indexed_stamp(name) == file.stamp or any each in result { each.name == name }
+  }
+
   @present.filter_map((name, file) => {
     if indexed_stamp(name) != file.stamp or @rewritten.has(name) { some(copy file) } else { none }
   })
@@ -125,6 +133,10 @@ pub fn Survey.stale(self, indexed_stamp: fn(Str) -> Stamp?) -> List<MailFile> {
 
 // Returns the indexed files that are known to be gone. One that couldn't be looked for isn't.
 pub fn Survey.gone<V>(self, indexed: Map<Text, V>) -> List<Text> {
+  claim every name in result {
+    indexed.has(name) and not @present.has(name) and not @failures.has(name)
+  }
+
   suspects = if @folders.is_empty() {
     @files.keys().filter(name => indexed.has(name))
   } else {

@@ -35,6 +35,7 @@ pub type Survey {
   rewritten: Set<Text> = Set(),
   files: Set<Text> = Set(),
   folders: Set<Text> = Set(),
+  entered: Set<Text> = Set(),  // the folders that were seen not to be links
 }
   claim every name, file in @present {
     file.name == name and file.stamp.rules_version == mail.rules_version
@@ -53,6 +54,7 @@ pub fn Survey.look_at_file(edit self, root: Root, below: Str) {
   name = root.name_of(below)
   if not is_message(name) { return }
   _ = @files.add(name)
+  if below.cut_last('/') is (folder, some(_)) and not @can_enter(root, folder) { return }
   path = path_in(root, below)
   stat = io.stat_no_follow(path) catch e {
     @note_failure(name, e)
@@ -71,6 +73,7 @@ pub fn Survey.look_at_rewritten_file(edit self, root: Root, below: Str) {
 pub fn Survey.look_at_folder(edit self, root: Root, below: Str) {
   name = root.name_of(below)
   _ = @folders.add(name)
+  if not @can_enter(root, below) { return }
   var unreadable = List<(Text, io.Error)>()
   entries = io.walk(
     path_in(root, below),
@@ -83,6 +86,21 @@ pub fn Survey.look_at_folder(edit self, root: Root, below: Str) {
 
   for (inner, e) in unreadable { @note_failure(inner, e) }
   for entry in entries { @note("{name}/{entry.name}", entry.path, entry.stat) }
+}
+
+// Whether this is a folder that can be reached from the root without following a link. One may have
+// taken a folder's place since the event that led here, and no removal behind it would be reported.
+fn Survey.can_enter(edit self, root: Root, below: Str) -> Bool {
+  if below.is_empty() or @entered.has(root.name_of(below)) { return true }
+  if below.cut_last('/') is (parent, some(_)) and not @can_enter(root, parent) { return false }
+  stat = io.stat_no_follow(path_in(root, below)) catch e {
+    @note_failure(root.name_of(below), e)
+    return false
+  }
+
+  if stat?.kind is not some(:folder) { return false }
+  _ = @entered.add(root.name_of(below))
+  true
 }
 
 fn path_in(root: Root, below: Str) -> Path {

@@ -48,3 +48,11 @@ test "a root has to be a folder" {
   expect Root.open("file") fails io.Error { reason: :not_folder, .. }
   expect Root.open("none") fails io.Error { reason: :missing, .. }
 }
+
+test "a file that can't be looked at isn't taken to be gone" {
+  root = root_with(["a/cur/1"])
+  Fs.denied = [each("mail/a/cur", "mail/a", "mail")]
+  var survey = Survey()
+  survey.look_at_file(root, "a/cur/1")
+  expect survey.gone(indexed(["mail/a/cur/1"])).is_empty() and survey.failures.size == 1
+}

@@ -121,3 +121,114 @@ test "a file that couldn't be read for a moment is tried again" {
     expect found() == "home/new/1 home/new/2"
   })
 }
+
+table Maildir | path: Str {
+  first       | "work/a"
+  second      | "work/b"
+  unwatched   | "outside"
+}
+
+type Name = x | y
+type Word = red | green
+data Spot { maildir: Maildir, name: Name }
+
+type Step =
+  | deliver(Spot, Word)
+  | move(Spot, to: Spot)
+  | remove(Spot)
+  | move_maildir(Maildir, to: Maildir, leaves_link: Bool)
+  | remove_maildir(Maildir)
+  | lose_events
+  | pause(Pause)
+
+type Steps = List<Step> where it.size <= 12
+
+// The watcher may be anywhere in its wait for changes to settle.
+type Pause = Int where 0 <= it <= 150
+
+fn Maildir.folder(self) -> Path { system.any_path(@path) }
+fn Spot.path(self) -> Text { "{@maildir.path}/new/{@name.name}" }
+fn Spot.file(self) -> Path { system.any_path(@path()) }
+
+// The way to it from work/.
+fn Maildir.link_target(self) -> Path {
+  match self {
+    :first => "a"
+    :second => "b"
+    :unwatched => "../outside"
+  }
+}
+
+fn make_maildir(maildir: Maildir) {
+  if io.stat_no_follow(maildir.folder())?.kind is not some(:folder) { io.remove(maildir.folder()) }
+  io.make_folders("{maildir.folder()}/new")
+}
+
+fn remove_maildir(edit mail: Map<Spot, Word>, maildir: Maildir) {
+  io.remove_tree(maildir.folder())
+  mail.retain((spot, _) => spot.maildir != maildir)
+}
+
+// Takes the step on the disk, and in a plain map of the mail.
+fn play(edit mail: Map<Spot, Word>, step: Step) {
+  match step {
+    :deliver(spot, word) => {
+      make_maildir(spot.maildir)
+      deliver(spot.maildir.path, spot.name.name, word.name)
+      mail[spot] = word
+    }
+    :move(spot, to) => if mail.swap_remove(spot) is some(word) {
+      make_maildir(to.maildir)
+      io.rename(spot.file(), to.file())
+      mail[to] = word
+    }
+    :remove(spot) => if mail.swap_remove(spot) is not none { io.remove(spot.file()) }
+    :move_maildir(maildir, to, leaves_link) => if maildir != to {
+      make_maildir(maildir)
+      remove_maildir(edit mail, to)
+      io.rename(maildir.folder(), to.folder())
+      if leaves_link {
+        file_details.make_symlink(to.link_target(), maildir.folder())
+      }
+
+      mail = Map.of_pairs(mail.map((spot, word) => {
+        (if spot.maildir == maildir { Spot { ..spot, maildir: to } } else { spot }, word)
+      }))
+    }
+    :remove_maildir(maildir) => remove_maildir(edit mail, maildir)
+    :lose_events => Watch.emit(-1, :events_lost, false, 0, [])
+    :pause(ms) => _ = tasks.sleep(Duration.from_ms(ms))
+  }
+}
+
+fn check_rounds(rounds: [List<Step>]) {
+  while_watching(() => {
+    var mail = Map<Spot, Word>()
+    for steps in rounds {
+      for step in steps { play(edit mail, step) }
+      for word in Word.all {
+        spots = mail.keys().filter(spot => spot.maildir != :unwatched and mail[spot] == word)
+        expect found(word.name) == spots.map(spot => spot.path()).sorted().join(" ")
+      }
+
+      expect found() == "home/new/1"
+    }
+  })
+}
+
+test "after any changes to the folders, a search finds just the files that are there" (
+  rounds: [Steps; 3],
+) {
+  check_rounds(rounds)
+}
+
+test "a link that's left in place of a maildir isn't followed" {
+  spot = Spot { maildir: :first, name: :x }
+  moved = Spot { ..spot, maildir: each(Maildir.second, :unwatched) }
+  move = Step.move_maildir(:first, moved.maildir, true)
+  check_rounds([
+    [:deliver(spot, :red)],
+    each<List<Step>>([move], [:deliver(spot, :green), move]),
+    [:remove(moved)],
+  ])
+}

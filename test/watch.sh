@@ -72,7 +72,14 @@ ln mail/.Sent/tmp/mlink mail/.Sent/cur/mlink
 rm mail/.Sent/tmp/mlink
 mv work/inbox mail/.Archive
 settles freight
-rm -r mail/.Archive
+
+# A link that's left in a folder's place isn't followed. The pause makes sure that it's there in time.
+kill -STOP $watcher
+mv mail/.Archive mail/.Old
+ln -s .Old mail/.Archive
+kill -CONT $watcher
+settles freight
+rm -r mail/.Old
 settles freight
 test "$(wc -l < expected)" = 101
 kill -0 $watcher

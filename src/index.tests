@@ -1,6 +1,9 @@
 import system { FakeDisk, FakeLog }
+import tasks
 import ./postings { Damaged }
+import ./query
 import ./samples { draft_of }
+import ./search
 import ./segment { Segment }
 
 with Fs, Disk, FileInfo, FileControl = FakeDisk.new(), Log = FakeLog.new()
@@ -162,4 +165,81 @@ test "a merge that finds other files than are on record is refused, and loses no
   before = copy index.catalog
   expect index.compact(2) fails Damaged {}
   expect index.catalog == before
+}
+
+fn found() -> List<Text> {
+  search.run("index", query.parse(["word"])).map(message => message.path).sorted()
+}
+
+// Each update adds the next file and removes the one before, so the result tells which were
+// applied.
+fn Index.advance_to(edit self, number: Int) {
+  @update(draft_of([("{number}", "\nword")]), ["{number - 1}"])
+}
+
+fn Index.start() -> Index {
+  var index = Index.open("index")
+  index.log.set_checkpoint_size(1)
+  index.update(draft_of([("0", "\nword"), ("kept", "\nword")]), [])
+  index
+}
+
+// How many updates the writer has finished.
+port Progress {
+  get() readonly -> Int
+  set(applied: Int)
+}
+
+shared type Counter { applied: Int = 0 }
+
+Counter is Progress {
+  fn get(self) -> Int { @applied }
+  fn set(edit self, applied: Int) { @applied = applied }
+}
+
+test "a search during updates sees one state, and never an outdated one"
+    with Progress = Counter {} {
+  var index = Index.start()
+  simulate(only: [], () => {
+    _ = tasks.all(
+      () => for number in 1..=6 {
+        index.advance_to(number)
+        Progress.set(number)
+        index.compact(2)
+      },
+      () => tasks.map_index(
+        2,
+        _ => for _ in 0..6 {
+          earliest = Progress.get()
+          paths = found()
+          expect paths.size == 2 and paths[1] == "kept"
+          expect paths[0].to_int() is some(seen) and earliest <= seen <= Progress.get() + 1
+        },
+      ),
+    )
+  })
+}
+
+test "a writer that carries on after the disk has failed loses nothing that it applied" {
+  var index = Index.start()
+  first = each(0..40)
+  Fs.failing_changes = List.filled_by(each(1, 2, 3, 8), at => first + at)
+  var applied = 0, tried = 0
+  for _ in 0..3 {
+    {
+      tried = applied + 1
+      index.advance_to(tried)
+      applied = tried
+      index.compact(2)
+    } catch _ {}
+
+    expect index.catalog.files.keys().sorted() == ["{applied}", "kept"]
+  }
+
+  // An update that failed may still have reached the log.
+  Fs.failing_changes = []
+  Disk.restart(each(0..3))
+  paths = found()
+  expect paths == ["{applied}", "kept"] or paths == ["{tried}", "kept"]
+  expect Index.open("index").catalog.files.keys().sorted() == paths
 }

@@ -124,11 +124,13 @@ fn Index.merge(edit self, numbers: [SegmentNumber]) {
   @commit(Change { update: Update { added, dropped: numbers }, added: stamps })
 }
 
-// Whether the new segment, if there is one, was given the change's files in the order of their
-// slots.
+// Whether the new segment, if there is one, has been synced, and was given the change's files in
+// the order of their slots.
 spec fn has_written(change: Change) -> Bool {
   change.update.added is none
-    or (last segment.Writer.finish(writer) returned _ and writer.paths == change.added.keys())
+    or (io.sync returned _
+      and last segment.Writer.finish(writer) returned _
+      and writer.paths == change.added.keys())
 }
 
 inline fn Index.write_segment<E>(
@@ -178,6 +180,12 @@ fn Index.commit(edit self, change: Change) {
 
 // Removes the segments that are no longer needed, or that an update didn't finish.
 fn Index.remove_unused_files(edit self) {
+  claim before io.Folder.remove(_, name) {
+    wal.BlockingLog.repair returned true and any number: SegmentNumber {
+      name == segment.file_name(number) and not (old @catalog).manifest.segments.has(number)
+    }
+  }
+
   // Until the log is repaired, a restart might replay a record that needs one of them.
   if not @log.repair() { return }
   for name in @folder.list_names() {

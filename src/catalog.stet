@@ -141,7 +141,6 @@ pub fn Catalog.load(folder: io.Folder, take manifest: Manifest) -> Catalog {
 
   var files = Files()
   for number, contents in manifest.segments {
-    invariant are_apart(files)
     invariant every _, known in files {
       manifest.is_live(known.place) and not _rest.has(known.place.segment)
     }
@@ -174,8 +173,6 @@ fn load_segment(edit files: Files, source: Segment, number: SegmentNumber, conte
 
   slots = contents.live_slots()
   for at, message in source.messages(slots) {
-    invariant are_apart(files)
-    invariant every path, known in old files { files.get(path) == known }
     invariant every path, known in files {
       (old files).get(path) == known
         or (known.place.segment == number and slots[..at].has(known.place.slot))

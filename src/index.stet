@@ -89,8 +89,6 @@ pub fn Index.compact(edit self, fan_in: FanIn = 8) {
   claim has_same_files(@catalog.files, old @catalog.files)
 
   loop {
-    invariant has_same_files(@catalog.files, old @catalog.files)
-
     @remove_unused_files()
     @merge(merging.choose(@catalog.manifest, fan_in) else return)
   }

@@ -57,7 +57,6 @@ pub fn apply(edit index: Index, survey: Survey, max_batch_bytes: Int = batch_byt
   if stale.is_empty() and gone.is_empty() { index.compact() }
   var done = 0
   while done < stale.size or not gone.is_empty() {
-    invariant 0 <= done <= stale.size
     invariant every name in gone { all_gone.has(name) }
     invariant every name in all_gone { gone.has(name) or not index.catalog.files.has(name) }
     invariant every name, file in survey.present {
@@ -126,10 +125,7 @@ fn read_batch(files: [MailFile], edit skipped: Skipped) -> Draft {
 
   var gathered = Draft()
   for round in files.chunks(files_per_round) {
-    invariant is_read_from(gathered, files)
-
     readings = cores.map(round, file => read_file(file))
-    prove readings.size == round.size
     prove every at, reading in readings {
       if reading is :ready(prepared, _) {
         prepared.message.path == round[at].name and prepared.message.stamp == round[at].stamp

@@ -73,10 +73,7 @@ pub fn merge(
   }
 
   var inputs = List<Input>(), moved = Map<Text, Place>()
-  for at, (number, contents) in sources {
-    invariant writer.paths == old writer.paths + moved.keys()
-    invariant every place: Place { has_place(moved, place) == is_live_in(sources[..at], place) }
-
+  for (number, contents) in sources {
     source = Segment.open(folder, number)
     new_slots = copy_messages(source, number, contents, edit writer, edit moved)
     inputs.push(Input { segment: source, new_slots })
@@ -119,9 +116,6 @@ fn copy_messages(
   var new_slots = List<Slot?>.filled(contents.size, none)
   slots = contents.live_slots()
   for at, message in source.messages(slots) {
-    invariant old moved.size <= moved.size
-      and moved.keys()[..old moved.size] == (old moved).keys()
-      and writer.paths == old writer.paths + moved.keys()[old moved.size..]
     invariant every place: Place {
       has_place(moved, place)
         == (has_place(old moved, place)

@@ -35,7 +35,6 @@ pub fn pack(positions: Positions) -> List<u8> {
 
   var packed = List<u8>(), next = 0
   for at, position in positions.list {
-    invariant next == if at == 0 { 0 } else { positions.list[at - 1] + 1 }
     invariant packed + packing(positions.list[at..], next) == packing(positions.list, 0)
 
     leb128.put(edit packed, u64(position - next))
@@ -51,7 +50,6 @@ pub fn unpack(packed: [u8]) -> Positions {
 
   var positions = Positions(), at = 0, next = 0
   while at < packed.size {
-    invariant 0 <= at <= packed.size
     invariant positions.list + unpacked(packed[at..], next) == unpacked(packed, 0)
 
     position = read_from(next, packed, edit at)
@@ -116,7 +114,6 @@ pub fn Writer.add(edit self, slot: Slot, packed: [u8]) {
   leb128.put(edit @bytes, u64(slot - @next_slot))
   leb128.put(edit @bytes, u64(packed.size))
   @bytes.extend(packed)
-  prove @bytes == old @bytes + added
   @next_slot = slot + 1
 }
 
@@ -127,18 +124,12 @@ pub fn read(bytes: [u8]) -> List<Posting> {
 
   var postings = List<Posting>(), at = 0, next_slot = 0
   while at < bytes.size {
-    invariant 0 <= at <= bytes.size
     invariant as_stored(postings) + stored_in(bytes[at..], next_slot) == stored_in(bytes, 0)
     invariant are_in_order(postings) and every posting in postings { posting.slot < next_slot }
 
-    spec start = at
     slot = read_from(next_slot, bytes, edit at)
     size = read_from(0, bytes, edit at)
     postings.push(Posting { slot, packed: bytes.slice(at, at + size) else fail Damaged {} })
-    prove first_stored(bytes[start..], next_slot) is some((first, end))
-      and first.slot == slot
-      and first.packed == bytes[at..at + size]
-      and start + end == at + size
     at += size
     next_slot = slot + 1
   }

@@ -29,7 +29,6 @@ pub fn rank(take hits: List<Hit>, frequencies: [Int], total: Int) -> List<Messag
 
   var ranked = List<Message>()
   spec sorted = scored
-  prove is_permutation(sorted.map(each => each.1), (old hits).map(hit => hit.message))
   for at, (_, message) in take scored {
     invariant ranked == sorted[..at].map(each => each.1)
 

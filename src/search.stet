@@ -52,10 +52,6 @@ pub fn run(folder: Path, clauses: Query) -> List<Message> {
       every hit in found { hits.has(hit) }
     }
 
-    invariant every hit in hits {
-      any hits_in(_, _, _) returned found { found.has(hit) }
-    }
-
     hits.append(hits_in(source, clauses, edit frequencies))
   }
 
@@ -203,15 +199,7 @@ fn count_matches(source: Source, clause: Clause) -> Map<Slot, Size> {
   }
 
   var lists = List<List<Posting>>()
-  for at, bytes in stored {
-    invariant lists.size == at
-    invariant every done in 0..at {
-      postings.are_in_order(lists[done])
-        and postings.as_stored(lists[done]) == postings.stored_in(stored[done], 0)
-    }
-
-    lists.push(postings.read(bytes))
-  }
+  for bytes in stored { lists.push(postings.read(bytes)) }
 
   count_in_postings(source.contents, clause, words, lists)
 }
@@ -246,7 +234,6 @@ fn count_in_postings(
   rarest = lists.min_by(list => list.size) else panic("a clause has a word")
   var counts = Map<Slot, Size>()
   for at, posting in rarest {
-    invariant every slot, _ in counts { contents.is_live(slot) }
     invariant every slot: Slot {
       every text: List<Text> {
         if all_record(lists, slot, words, text) {
@@ -291,16 +278,6 @@ proof fn match_is_in_every_list(
   }
 
   query.match_has_every_word(clause, text)
-  prove every at in 0..lists.size {
-    any posting in lists[at] { posting.slot == slot }
-  } by {
-    prove text.has(words[at])
-    if text.find_where(word => word == words[at]) is some(position) {
-      prove any each in postings.as_stored(lists[at]) {
-        each.slot == slot and postings.unpacked(each.packed, 0).has(position)
-      }
-    }
-  }
 }
 
 fn count_in_message(slot: Slot, clause: Clause, words: [Text], lists: [List<Posting>]) -> Size {

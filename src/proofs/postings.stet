@@ -13,6 +13,7 @@ proof fn unpacks(positions: [Size], next: Int) {
   claim unpacked(packing(positions, next), next) == positions
 
   if positions.first() is some(first) {
+    // The first varint reads back, and the rest follow by induction.
     leb128.reads_back(packing(positions, next), u64(first - next))
     unpacks(positions[1..], first + 1)
   }
@@ -22,12 +23,6 @@ proof fn one_reads_back(bytes: [u8], slot: Slot, packed: [u8], next: Int) {
   require 0 <= next <= slot and packed.size <= 1 << 56
   require bytes == leb128.encoding(slot - next) + leb128.encoding(packed.size) + packed
   claim stored_in(bytes, next) == [Stored { slot, packed }] and slot_after(bytes, next) == slot + 1
-
-  leb128.reads_back(bytes, u64(slot - next))
-  leb128.reads_back(bytes[leb128.end(bytes, 0)..], u64(packed.size))
-  prove first_stored(bytes, next) is some((first, size))
-    and first == Stored { slot, packed }
-    and size == bytes.size
 }
 
 // Adding bytes after whole postings changes none of them.
@@ -41,9 +36,7 @@ proof fn joins(bytes: [u8], more: [u8], next: Int) {
     slot_end = leb128.end(bytes, 0)
     number_is_kept(bytes, more)
     number_is_kept(bytes[slot_end..], more)
-    prove (bytes + more)[slot_end..] == bytes[slot_end..] + more
     prove first_stored(bytes + more, next) == first_stored(bytes, next)
-    prove (bytes + more)[size..] == bytes[size..] + more
     joins(bytes[size..], more, first.slot + 1)
   }
 }

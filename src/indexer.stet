@@ -40,7 +40,7 @@ pub fn apply(edit index: Index, survey: Survey, max_batch_bytes: Int = batch_byt
     }
   }
 
-  // A file that it didn't look at is still there, even after a failure.
+  // A file that it neither saw nor found to be gone is still there, even after a failure.
   claim every name, known in old index.catalog.files {
     if not survey.gone(old index.catalog.files).has(name) and not survey.present.has(name) {
       index.catalog.files.get(name)?.stamp == known.stamp

@@ -123,8 +123,14 @@ fn slots_in_all(counts: [Map<Slot, Size>]) -> List<Slot> {
 
 // Opens the segments of one manifest, so that the whole search sees the index at one moment.
 fn open_sources(folder: Path) -> List<Source> {
+  claim if succeeds {
+    any read_manifest(_) returned manifest { are_sources_of(result, manifest) }
+  }
+
   var manifest = read_manifest(folder)
   loop {
+    invariant any read_manifest(_) returned seen { identical(seen, manifest) }
+
     if open_all(folder, manifest) is some(sources) { return sources }
 
     // An update has just dropped a segment, unless the manifest is still the same.
@@ -134,7 +140,16 @@ fn open_sources(folder: Path) -> List<Source> {
   }
 }
 
+// Whether there's a source for each segment, with the manifest's record of what's live in it.
+spec fn are_sources_of(sources: [Source], manifest: Manifest) -> Bool {
+  sources.size == manifest.segments.size and every at, entry in manifest.segments.entry_list() {
+    sources[at].segment.number == entry.key and identical(sources[at].contents, entry.value)
+  }
+}
+
 fn open_all(folder: Path, manifest: Manifest) -> List<Source>? {
+  claim if succeeds and result is some(sources) { are_sources_of(sources, manifest) }
+
   opened = io.Folder.open_to_read(folder)
   var sources = List<Source>()
   for number, contents in manifest.segments {

@@ -128,7 +128,7 @@ fn Writer.add_page(edit self, take page: List<u8>) -> Extent {
 }
 
 // An open segment, which can still be read after its file has been removed.
-pub type Segment { file: io.File, directory: Directory }
+pub type Segment { file: io.File, directory: Directory, pub readonly number: ProofOnly<Size> }
 
 pub fn Segment.open(folder: io.Folder, number: Size) -> Segment {
   file = folder.open(file_name(number))
@@ -139,7 +139,7 @@ pub fn Segment.open(folder: io.Folder, number: Size) -> Segment {
   size = Size.of(end - start) else fail Damaged {}
   directory = bytes.try_decode<Directory>(read_page(file, Extent { start, size }))
     else fail Damaged {}
-  Segment { file, directory }
+  Segment { file, directory, number: proof_only(number) }
 }
 
 fn read_page(file: io.File, extent: Extent) -> List<u8> {

@@ -151,8 +151,12 @@ pub fn Survey.stale(self, indexed_stamp: fn(Str) -> Stamp?) -> List<MailFile> {
 
 // Returns the indexed files that are known to be gone. One that couldn't be looked for isn't.
 pub fn Survey.gone<V>(self, indexed: Map<Text, V>) -> List<Text> {
-  claim every name in result {
-    indexed.has(name) and not @present.has(name) and not @failures.has(name)
+  claim every name: Text {
+    result.has(name)
+      == (indexed.has(name)
+        and not @present.has(name)
+        and @was_looked_for(name)
+        and not any place, _ in @failures { is_within(name, place) })
   }
 
   suspects = if @folders.is_empty() {
@@ -161,17 +165,39 @@ pub fn Survey.gone<V>(self, indexed: Map<Text, V>) -> List<Text> {
     indexed.filter_map((name, _) => if @present.has(name) { none } else { some(copy name) })
   }
 
+  prove every name, _ in indexed {
+    if not @present.has(name) and @was_looked_for(name) { suspects.has(name) }
+  }
+
+  unreadable = Set.of(@failures.keys())
+  prove every name in suspects {
+    is_at_or_below(name, unreadable) == any place, _ in @failures { is_within(name, place) }
+  }
+
   suspects.filter(name => {
-    was_looked_for = @files.has(name) or is_at_or_below(name, folder => @folders.has(folder))
-    was_looked_for
-      and not @present.has(name)
-      and not is_at_or_below(name, place => @failures.has(place))
+    was_looked_for = @files.has(name) or is_at_or_below(name, @folders)
+    was_looked_for and not @present.has(name) and not is_at_or_below(name, unreadable)
   })
 }
 
-fn is_at_or_below(name: Str, is_listed: fn(Str) -> Bool) -> Bool {
+spec fn Survey.was_looked_for(self, name: Text) -> Bool {
+  @files.has(name) or any folder in @folders { is_within(name, folder) }
+}
+
+spec fn is_within(name: [u8], place: [u8]) -> Bool {
+  name.starts_with(place) and (name.size == place.size or name[place.size] == '/')
+}
+
+fn is_at_or_below(name: Str, places: Set<Text>) -> Bool {
+  claim result == any listed in places { is_within(name, listed) }
+
   var place = name
-  while not is_listed(place) {
+  while not places.has(place) {
+    invariant is_within(name, place)
+    invariant every listed in places {
+      if is_within(name, listed) { listed.size <= place.size }
+    }
+
     (parent, some(_)) = place.cut_last('/') else return false
     place = parent
   }

@@ -35,6 +35,7 @@ pub fn pack(positions: Positions) -> List<u8> {
 
   var packed = List<u8>(), next = 0
   for at, position in positions.list {
+    // What has been written, and what the rest will add, make up the whole.
     invariant packed + packing(positions.list[at..], next) == packing(positions.list, 0)
 
     leb128.put(edit packed, u64(position - next))

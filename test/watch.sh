@@ -73,7 +73,7 @@ rm mail/.Sent/tmp/mlink
 mv work/inbox mail/.Archive
 settles freight
 
-# A link that's left in a folder's place isn't followed. The pause makes sure that it's there in time.
+# A link that's left in a folder's place isn't followed. The pause gets it there in time.
 kill -STOP $watcher
 mv mail/.Archive mail/.Old
 ln -s .Old mail/.Archive

@@ -28,15 +28,19 @@ fn found(phrase: Str = "word") -> Text {
 fn while_watching<E>(scene: fn() fails E) {
   deliver("home", "1")
   io.make_folders("work")
+  while_watching_roots([Root.open("home"), Root.open("work")], () => {
+    expect found() == "home/new/1"
+    scene()
+  })
+}
+
+fn while_watching_roots<E>(roots: [Root], scene: fn() fails E) {
   tasks.cancel_when(
-    () => {
-      expect found() == "home/new/1"
-      scene()
-    },
+    () => scene(),
     () => {
       {
         var index = Index.open("index")
-        run(edit index, [Root.open("home"), Root.open("work")])
+        run(edit index, roots)
       } catch e {
         panic("the watcher failed: {e}")
       }
@@ -231,4 +235,27 @@ test "a link that's left in place of a maildir isn't followed" {
     each<List<Step>>([move], [:deliver(spot, :green), move]),
     [:remove(moved)],
   ])
+}
+
+test "mail that's moved along with the link that names it is found by its new path" {
+  deliver("old", "1")
+  file_details.make_symlink("old", "mail")
+  while_watching_roots([Root.open("mail")], () => {
+    expect found() == "old/new/1"
+    io.rename("old", "moved")
+    io.remove("mail")
+    file_details.make_symlink("moved", "mail")
+    _ = tasks.sleep(rewatch_delay)
+    expect found() == "moved/new/1"
+  })
+}
+
+test "mail leaves the index when a folder above the named one is moved" {
+  deliver("above/mail", "1")
+  while_watching_roots([Root.open("above/mail")], () => {
+    expect found() == "above/mail/new/1"
+    io.rename("above", "away")
+    _ = tasks.sleep(rewatch_delay)
+    expect found() == ""
+  })
 }

@@ -259,3 +259,57 @@ test "mail leaves the index when a folder above the named one is moved" {
     expect found() == ""
   })
 }
+
+// The watcher is given "link/mail", and the link leads to one of these.
+type Volume = left | right
+
+type Rearrangement =
+  | deliver(Volume, Name)
+  | repoint(Volume)
+  | remove_link
+  | swap_volumes
+  | remove_volume(Volume)
+  | pause(Pause)
+
+type Rearrangements = List<Rearrangement> where it.size <= 5
+
+fn Volume.folder(self) -> Path { system.any_path(@name) }
+
+fn rearrange(step: Rearrangement) {
+  match step {
+    :deliver(volume, name) => deliver("{volume.name}/mail", name.name)
+    :repoint(volume) => {
+      io.remove("link")
+      file_details.make_symlink(volume.folder(), "link")
+    }
+    :remove_link => io.remove("link")
+    :swap_volumes => {
+      for volume in Volume.all { io.make_folders(volume.folder()) }
+      io.rename("left", "spare")
+      io.rename("right", "left")
+      io.rename("spare", "right")
+    }
+    :remove_volume(volume) => io.remove_tree(volume.folder())
+    :pause(ms) => _ = tasks.sleep(Duration.from_ms(ms))
+  }
+}
+
+fn real_paths_in(folder: Path) -> Text {
+  if not io.exists(folder) { return "" }
+  io.list_names(folder).map(name => io.real_path("{folder}/{name}")).join(" ").replace("/here/", "")
+}
+
+test "whatever happens on the way to a root, a search finds the files that it leads to now" (
+  rounds: [Rearrangements; 3],
+) {
+  deliver("left/mail", "1")
+  file_details.make_symlink("left", "link")
+  while_watching_roots([Root.open("link/mail")], () => {
+    expect found() == "left/mail/new/1"
+    for steps in rounds {
+      for step in steps { rearrange(step) }
+      _ = tasks.sleep(rewatch_delay * 2)
+      expect found() == real_paths_in("link/mail/new")
+    }
+  })
+}

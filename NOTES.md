@@ -61,4 +61,7 @@
   ends it.
 - A named folder has to exist at the start. If it's later moved away, its messages leave the index,
   and it's looked for every 10 s. So is a folder that can't be watched, as when inotify's limit is
-  reached. Changes that Linux doesn't report, as on a network disk, are found at the next start.
+  reached.
+- If a named folder's path comes to lead elsewhere, as when a link on the way is repointed, `watch`
+  follows it within about 20 s. Other changes that Linux doesn't report, as on a network disk, are
+  found at the next start.

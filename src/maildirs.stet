@@ -7,12 +7,28 @@ import ./segment { Stamp }
 // A folder that the user named, with any number of maildirs at or below it.
 pub type Root {
   pub readonly path: Path,
-  name: Text,  // its absolute path, with no links and no slash at the end
+  name: Text,             // its absolute path, with no links and no slash at the end
+  identity: (Int, Int)?,  // its device and inode, or none if it can't be reached
 }
 
 pub fn Root.open(path: Path) -> Root {
   _ = io.Folder.open_to_read(path)
-  Root { path, name: io.real_path(path).trim_suffix("/") }
+  Root.locate(path)
+}
+
+fn Root.locate(path: Path) -> Root {
+  name = io.real_path(path).trim_suffix("/")
+  Root { path, name, identity: io.stat(path).map(stat => (stat.device, stat.inode)) }
+}
+
+// Returns the root as its path leads now, which changes if a link or a folder on the way does. One
+// that can't be reached keeps its name, and a look at it says why.
+pub fn Root.located_again(self) -> Root {
+  Root.locate(@path) catch _ { Root { ..self, identity: none } }
+}
+
+pub fn Root.is_same_place(self, other: Root) -> Bool {
+  @name == other.name and @identity == other.identity
 }
 
 // A message is known by its absolute path, so that a search works from any folder.

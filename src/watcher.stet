@@ -26,7 +26,7 @@ type Notices = concurrent fn(take queue.Request<Notice>) -> queue.Response<Notic
 // If the queue fills up, events wait in the kernel, which says so if it has to drop any.
 const queue_size = 1 << 16
 const settle_time = 100ms  // lets a burst of changes, or a move's two halves, share one update
-const rewatch_delay = 10s
+const rewatch_delay = 10s  // also how often it's checked where each root's path leads
 const retry_delay = 1m
 
 // Runs until the program is stopped, or the index can't be used.
@@ -41,19 +41,26 @@ pub fn run(edit index: Index, roots: [Root]) {
   })
 }
 
-fn apply_notices(edit index: Index, roots: [Root], notices: Notices) {
+fn apply_notices(edit index: Index, first_roots: [Root], notices: Notices) {
+  var roots = copy first_roots
   var retry_at: MonotonicTime? = none
   loop {
-    patience = if retry_at is some(time) { time - Clock.monotonic() } else { forever }
-    _ = tasks.limit_waits(patience, () => queue.wait_for_item(notices))
+    until_retry = if retry_at is some(time) { time - Clock.monotonic() } else { forever }
+    _ = tasks.limit_waits(min(until_retry, rewatch_delay), () => queue.wait_for_item(notices))
     if tasks.sleep(settle_time) is not :woke { return }
 
     var batch = queue.drain(notices)
+    for edit root in roots {
+      earlier = replace(edit root, root.located_again())
+      if not root.is_same_place(earlier) { batch.push(:everything) }
+    }
+
     if retry_at is some(time) and time <= Clock.monotonic() {
       batch.push(:everything)
       retry_at = none
     }
 
+    if batch.is_empty() { continue }
     is_done = try_to_apply(edit index, survey_for(batch, roots))
     if not is_done and retry_at is none { retry_at = Clock.monotonic() + retry_delay }
   }
@@ -89,12 +96,17 @@ fn follow(root: Root, at: Size, notices: Notices) {
   var first_look = Notice.everything, is_reported = false
   loop {
     {
+      watched = root.located_again()
+
       // The watch comes first, so that nothing can change unseen between the look and the watch.
       var watch = file_watch.watch_tree(root.path, [])
       logging.info("watching", [("folder", "{root.path}")])
       is_reported = false
       _ = queue.put(notices, replace(edit first_look, :folder(at, "")))
-      while watch.next() is some(changes) {
+
+      // Linux doesn't report that the root's path has come to lead somewhere else.
+      while not tasks.is_canceled() and root.located_again().is_same_place(watched) {
+        changes = tasks.limit_waits(rewatch_delay, () => watch.next()) else continue
         for notice in changes.filter_map(change => notice_for(change, at)) {
           _ = queue.put(notices, notice)
         }

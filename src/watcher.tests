@@ -116,6 +116,30 @@ test "the index catches up once a full disk has room" {
   })
 }
 
+// Leaves the watcher with a merge that there's no room for. The index is inside the root, as it is
+// for `watch ~`.
+fn while_disk_is_full<E>(scene: fn() fails E) {
+  many_words = List.filled_by(5000, n => "w{n}").join(" ")
+  for name in ["1", "2"] { deliver("home", name, "word {many_words}") }
+  while_watching_roots([Root.open(".")], () => {
+    expect found() == "home/new/1 home/new/2"
+    io.remove("home/new/2")
+    Fs.free_bytes = 10_000
+    expect found() == "home/new/1"
+    scene()
+  })
+}
+
+fn tries_on_full_disk() -> Int { Log.lines.count(line => line.contains("the disk is full")) }
+
+test "a merge that fills the disk isn't set off again by its own files" {
+  while_disk_is_full(() => {
+    expect tries_on_full_disk() == 1
+    _ = tasks.sleep(retry_delay)
+    expect tries_on_full_disk() == 2
+  })
+}
+
 test "a file that couldn't be read for a moment is tried again" {
   while_watching(() => {
     deliver("home", "2")

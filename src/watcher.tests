@@ -140,6 +140,34 @@ test "a merge that fills the disk isn't set off again by its own files" {
   })
 }
 
+table OtherFile | path: Str {
+  log           | "mailsearch.log"
+  in_index      | "index/notes"
+  undelivered   | "home/tmp/3"
+  hidden        | "home/new/.3"
+  servers_own   | "home/dovecot.index"
+}
+
+type Touch = write(OtherFile) | remove(OtherFile) | rename(OtherFile, to: OtherFile)
+
+test "no change to a file that isn't a message makes the watcher work" (touches: [Touch; 4]) {
+  while_disk_is_full(() => {
+    for touch in touches {
+      match touch {
+        :write(file) => io.append_lines(system.any_path(file.path), "line\n")
+        :remove(file) => io.remove(system.any_path(file.path))
+        :rename(file, to) => if Fs.files.has(file.path) {
+          io.rename(system.any_path(file.path), system.any_path(to.path))
+        }
+      }
+
+      before = Fs.changes_tried
+      _ = tasks.sleep(1s)
+      expect Fs.changes_tried == before
+    }
+  })
+}
+
 test "a file that couldn't be read for a moment is tried again" {
   while_watching(() => {
     deliver("home", "2")

@@ -32,7 +32,7 @@ pub fn Root.is_same_place(self, other: Root) -> Bool {
 }
 
 // A message is known by its absolute path, so that a search works from any folder.
-fn Root.name_of(self, below: Str) -> Text {
+pub fn Root.name_of(self, below: Str) -> Text {
   if below.is_empty() { @name } else { "{@name}/{below}" }
 }
 

@@ -107,7 +107,7 @@ fn follow(root: Root, at: Size, notices: Notices) {
       // Linux doesn't report that the root's path has come to lead somewhere else.
       while not tasks.is_canceled() and root.located_again().is_same_place(watched) {
         changes = tasks.limit_waits(rewatch_delay, () => watch.next()) else continue
-        for notice in changes.filter_map(change => notice_for(change, at)) {
+        for notice in changes.filter_map(change => notice_for(change, watched, at)) {
           _ = queue.put(notices, notice)
         }
       }
@@ -126,18 +126,16 @@ fn follow(root: Root, at: Size, notices: Notices) {
   }
 }
 
-fn notice_for(change: unix.Change, root: Size) -> Notice? {
+fn notice_for(change: unix.Change, root: Root, at: Size) -> Notice? {
   below = system.decode_file_name(change.name)
   match change.kind {
-    :events_lost | :watch_ended => :folder(root, "")
-    :unreadable => :folder(root, below)
+    :events_lost | :watch_ended => :folder(at, "")
+    :unreadable => :folder(at, below)
+    _ if change.is_folder or below.is_empty() => :folder(at, below)
+    // The index and the log may be below a root, and their own changes mustn't set off more work.
+    _ if not maildirs.is_message(root.name_of(below)) => none
     :written => none  // Its close will follow.
-    :closed_after_write => if change.was_listed { none } else { :rewritten_file(root, below) }
-    :created | :removed | :moved_away | :moved_here | :metadata_changed => if change.is_folder
-        or below.is_empty() {
-      :folder(root, below)
-    } else {
-      :file(root, below)
-    }
+    :closed_after_write => if change.was_listed { none } else { :rewritten_file(at, below) }
+    :created | :removed | :moved_away | :moved_here | :metadata_changed => :file(at, below)
   }
 }

@@ -97,6 +97,15 @@ test "a file that's rewritten is read again, even if its stamp is the same" {
   })
 }
 
+test "a file that's changed with no close to follow is read again" {
+  while_watching(() => {
+    file = io.open_to_write("home/new/1")
+    file.resize(0)
+    expect found() == ""
+    file.close()
+  })
+}
+
 test "after lost events, the folders are looked at again" {
   while_watching(() => {
     Fs.files["home/new/unreported"] = copy "\nword".bytes

@@ -374,3 +374,38 @@ test "whatever happens on the way to a root, a search finds the files that it le
     }
   })
 }
+
+type Edit = empty | append(Word) | reopen | rename | pause(Pause)
+type Edits = List<Edit> where it.size <= 4
+
+test "after any edits in place, a message is found by just the words that it has now" (
+  rounds: [Edits; 3],
+) {
+  while_watching(() => {
+    var file = io.open_to_write("home/new/1"), name = 1, written = List<Word>()
+    for edits in rounds {
+      for each_edit in edits {
+        match each_edit {
+          :empty => {
+            file.resize(0)
+            written.clear()
+          }
+          :append(word) => {
+            file.add("\n{word.name}")
+            written.push(word)
+          }
+          :reopen => file = io.open_to_write("home/new/{name}")
+          :rename => {
+            io.rename("home/new/{name}", "home/new/{name + 1}")
+            name += 1
+          }
+          :pause(ms) => _ = tasks.sleep(Duration.from_ms(ms))
+        }
+      }
+
+      for word in Word.all {
+        expect found(word.name) == if written.has(word) { "home/new/{name}" } else { "" }
+      }
+    }
+  })
+}

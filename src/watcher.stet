@@ -134,8 +134,11 @@ fn notice_for(change: unix.Change, root: Root, at: Size) -> Notice? {
     _ if change.is_folder or below.is_empty() => :folder(at, below)
     // The index and the log may be below a root, and their own changes mustn't set off more work.
     _ if not maildirs.is_message(root.name_of(below)) => none
-    :written => none  // Its close will follow.
-    :closed_after_write => if change.was_listed { none } else { :rewritten_file(at, below) }
+    :written | :closed_after_write => if change.was_listed {
+      none
+    } else {
+      :rewritten_file(at, below)
+    }
     :created | :removed | :moved_away | :moved_here | :metadata_changed => :file(at, below)
   }
 }

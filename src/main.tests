@@ -1,7 +1,7 @@
 // These tests run the real main on a simulated machine.
 import server/scenarios {
-  CommandResult, check_all_or_nothing, check_concurrent, power_loss, remove_file, run_command,
-  write_file,
+  CommandResult, check_all_or_nothing, check_concurrent, power_loss, read_file, remove_file,
+  run_command, write_file,
 }
 
 const budget = """
@@ -76,6 +76,15 @@ test "a bad query, a missing index and a damaged one are each explained" with sc
     damaged = refusal("the index in i is damaged; remove it, and it will be rebuilt")
     expect run_command("search --index i a") == damaged
     expect run_command("update --index i mail") == damaged
+  })
+}
+
+test "a file of the user's isn't taken for a segment that a crash left behind" with scenarios {
+  with_mail(() => {
+    write_file("videos/segment-1", "a film")
+    result = run_command("update --index videos mail")
+    expect read_file("videos/segment-1") == "a film"
+    expect result == refusal("videos has segment files but no log, so give --index an empty folder")
   })
 }
 

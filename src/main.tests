@@ -88,6 +88,30 @@ test "a file of the user's isn't taken for a segment that a crash left behind" w
   })
 }
 
+const names_like_ours: List<Text> = [
+  "segment-0", "segment-1", "segment-01", "log.0", "log.1", "log",
+]
+
+test "no file that was in a folder before its index is changed" (has_name: [Bool; 6])
+    with scenarios {
+  with_mail(() => {
+    names = List.filled_by(6, at => at).filter(at => has_name[at]).map(at => names_like_ours[at])
+    for name in names { write_file("shared/{name}", "my own\n") }
+    for _ in 0..2 { _ = run_command("update --index shared mail") }
+    for name in names {
+      expect (name, read_file("shared/{name}")) == (name, some("my own\n"))
+    }
+  })
+}
+
+test "whatever stops the first update, the next one finishes the index" with scenarios {
+  with_mail(() => {
+    _ = simulate(() => run_command("update mail"))
+    expect run_command("update mail").exit_code == 0
+    expect paths_found("plans") == ["cur/1", "new/2"]
+  })
+}
+
 // The next update adds a segment, removes half of the old one, and so also rewrites that.
 fn change_the_mail() {
   remove_file("mail/new/2")

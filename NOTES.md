@@ -55,6 +55,8 @@
 - A folder that can't be read is logged, and keeps the messages that it had in the index.
 - A file is read again when its size, time or inode changes, or if it was indexed under other rules.
   If it then can't be read, it leaves the index.
+- A new index isn't made in a folder that has a file named like a segment, such as segment-1. Once
+  there's an index, it removes any such file that it doesn't use.
 - A removed message's words stay in the index's files, unseen, until its segment is next merged.
 - `watch` waits 0.1 s for a burst of changes to settle. It tries again after a minute if the disk is
   full, or a file couldn't be read for a reason other than its mode. Any other failure of the index

@@ -17,6 +17,9 @@ const checkpoint_bytes = 64 << 10  // Every search replays the log, so it's kept
 // Another process has the index open for changes.
 pub data Busy {}
 
+// The folder has no index, but has files that one would take for its own.
+pub data Occupied {}
+
 // Only one process at a time can have an index open for changes.
 pub unique type Index {
   path: Path,
@@ -35,6 +38,7 @@ pub fn Index.open(path: Path) -> Index {
   io.make_private_folders(path)
   folder = io.Folder.open_to_edit(path)
   lock = folder.lock(0s) catch io.Error { reason: :busy, .. } { fail Busy {} }
+  if is_occupied(folder.list_names()) { fail Occupied {} }
   var manifest = Manifest()
   var log = wal.open_blocking(path, log_name, record => manifest.replay(record))
   log.set_checkpoint_size(checkpoint_bytes)
@@ -43,6 +47,12 @@ pub fn Index.open(path: Path) -> Index {
   var index = Index { path, folder, lock, log, catalog, next_number }
   index.remove_unused_files()
   index
+}
+
+// The log is made before any segment, so without it these names are someone else's.
+fn is_occupied(names: [Text]) -> Bool {
+  names.any(name => segment.number_of(name) is not none)
+    and not names.any(name => name == "{log_name}.0" or name == "{log_name}.1")
 }
 
 // Removes the messages at the `gone` paths, and adds the draft's, each in place of any earlier one

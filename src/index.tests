@@ -73,6 +73,8 @@ test "an update that the disk refuses changes nothing, and can be tried again" {
 }
 
 test "a segment that a crash left behind is removed, and other files are left alone" {
+  _ = Index.open("index")
+  Disk.restart(0)
   for name in ["segment-0", "segment-notes", "notes"] { Fs.files["index/{name}"] = [] }
   _ = Index.open("index")
   expect segment_files() == ["segment-notes"] and Fs.files.has("index/notes")

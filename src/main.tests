@@ -42,6 +42,8 @@ fn refusal(message: Str) -> CommandResult {
   CommandResult { exit_code: 2, stderr: "mailsearch: {message}\n" }
 }
 
+const damaged = refusal("the index in i is damaged; remove it, and it will be rebuilt")
+
 test "a search prints paths, dates and senders, best match first" with scenarios {
   with_index(() => {
     expect run_command("search 'quarterly freight budget'") == CommandResult { stdout: budget_line }
@@ -73,8 +75,15 @@ test "a bad query, a missing index and a damaged one are each explained" with sc
     expect run_command("search --index i a") == refusal("there's no index in i yet")
     _ = run_command("update --index i mail")
     write_file("i/segment-0", "junk")
-    damaged = refusal("the index in i is damaged; remove it, and it will be rebuilt")
     expect run_command("search --index i a") == damaged
+    expect run_command("update --index i mail") == damaged
+  })
+}
+
+test "an update says what to do about a segment that's missing" with scenarios {
+  with_mail(() => {
+    _ = run_command("update --index i mail")
+    remove_file("i/segment-0")
     expect run_command("update --index i mail") == damaged
   })
 }

@@ -1,7 +1,7 @@
 // These tests run the real main on a simulated machine.
 import server/scenarios {
-  CommandResult, check_all_or_nothing, check_concurrent, power_loss, read_file, remove_file,
-  run_command, write_file,
+  CommandResult, check_all_or_nothing, check_concurrent, power_loss, read_file, read_file_bytes,
+  remove_file, run_command, write_file,
 }
 
 const budget = """
@@ -85,6 +85,28 @@ test "an update says what to do about a segment that's missing" with scenarios {
     _ = run_command("update --index i mail")
     remove_file("i/segment-0")
     expect run_command("update --index i mail") == damaged
+  })
+}
+
+type Damage = remove | cut(at: u16) | flip(at: u16, bit: u8)
+
+test "after any damage to a segment, a command is right or says that it's damaged" (damage: Damage)
+    with scenarios {
+  with_mail(() => {
+    _ = run_command("update --index i mail")
+    var bytes = read_file_bytes("i/segment-0") else panic("it was just written")
+    match damage {
+      :remove => remove_file("i/segment-0")
+      :cut(at) => write_file("i/segment-0", bytes[..Int(at) % bytes.size])
+      :flip(at, bit) => {
+        bytes[Int(at) % bytes.size] ^= 1 << (bit % 8)
+        write_file("i/segment-0", bytes)
+      }
+    }
+
+    // This search reads every page, but an update has no need of the words.
+    expect run_command("search --index i plans") == damaged
+    expect [CommandResult {}, damaged].has(run_command("update --index i mail"))
   })
 }
 

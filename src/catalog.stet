@@ -149,7 +149,7 @@ pub fn Catalog.load(folder: io.Folder, take manifest: Manifest) -> Catalog {
       if manifest.is_live(place) and not _rest.has(place.segment) { has_file_at(files, place) }
     }
 
-    load_segment(edit files, Segment.open(folder, number), number, contents)
+    load_segment(edit files, Segment.open_as_writer(folder, number), number, contents)
   }
 
   Catalog { manifest, files }

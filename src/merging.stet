@@ -74,7 +74,7 @@ pub fn merge(
 
   var inputs = List<Input>(), moved = Map<Text, Place>()
   for (number, contents) in sources {
-    source = Segment.open(folder, number)
+    source = Segment.open_as_writer(folder, number)
     new_slots = copy_messages(source, number, contents, edit writer, edit moved)
     inputs.push(Input { segment: source, new_slots })
   }

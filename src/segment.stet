@@ -142,6 +142,11 @@ pub fn Segment.open(folder: io.Folder, number: Size) -> Segment {
   Segment { file, directory, number: proof_only(number) }
 }
 
+// For the index's writer, which is the only one that removes segments, a missing one is damage.
+pub fn Segment.open_as_writer(folder: io.Folder, number: Size) -> Segment {
+  Segment.open(folder, number) catch io.Error { reason: :missing, .. } { fail Damaged {} }
+}
+
 fn read_page(file: io.File, extent: Extent) -> List<u8> {
   var page = file.read_exact(extent.start, extent.size) else fail Damaged {}
   size = Size.of(page.size - checksum_bytes) else fail Damaged {}

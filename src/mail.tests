@@ -147,3 +147,21 @@ test "mutt's attribution isn't counted when something comes between it and the q
     """
   expect counted_reply(reply) == "plans hello not yet"
 }
+
+fn counted_html(body: Str) -> Text { counted("Content-Type: text/html\n\n{body}") }
+
+test "a quote is known though it has characters that a reader can't see" {
+  outlook_for_mac = "\u{feff}On 6/3/24, 10:02 AM, Ann <ann@example.org> wrote:\n\n    theirs"
+  right_to_left = "\u{202a}On Monday, \u{202a}Ann\u{202c}\u{200f} wrote:\u{202c}\n\n> theirs"
+  quote = each<Text>(outlook_for_mac, right_to_left, "\u{200f}> theirs")
+  expect counted_reply("mine\n\n{quote}") == "plans mine"
+}
+
+test "a quote's heading is known however its spaces are written" {
+  quote = each(
+    "&nbsp;From: Ann<br>&nbsp;Sent: Monday<br>theirs",
+    "-----Original\n   Message-----&nbsp;<br>theirs",
+    "On&nbsp;Monday, Ann wrote:<blockquote>theirs</blockquote>",
+  )
+  expect counted_html("mine<br>{quote}") == "mine"
+}

@@ -192,3 +192,35 @@ test "an attribution with a time is never counted" (
   lines = above + [Line.wrote(Wrote { ..wrote, has_time: true })] + below
   expect not counted(lines).has("02")
 }
+
+table Unseen      | text: Str {
+  nothing         | ""
+  byte_order_mark | "\u{feff}"
+  direction_mark  | "\u{200f}"
+  embedding       | "\u{202a}"
+  soft_hyphen     | "\u{ad}"
+  zero_width      | "\u{200b}"
+  hard_space      | "\u{a0}"
+  tab             | "\t"
+}
+
+table Space | text: Str {
+  plain     | " "
+  double    | "  "
+  tab       | "\t"
+  hard      | "\u{a0}"
+  narrow    | "\u{202f}"
+}
+
+// Another way to write a line, which reads the same.
+data Spelling { before: Unseen, space: Space, beside_space: Unseen, after: Unseen }
+
+fn Spelling.of_line(self, line: Str) -> Text {
+  "{@before.text}{line.replace(" ", "{@space.text}{@beside_space.text}")}{@after.text}"
+}
+
+test "lines that read the same are counted the same" (lines: List<Line>, spelling: Spelling) {
+  plain = List.filled_by(lines.size, at => lines[at].text(at)).join("\n")
+  body = plain.lines().map(line => spelling.of_line(line)).join("\n")
+  expect mail.decode("Content-Type: text/plain; charset=utf-8\n\n\n{body}").words == model(lines)
+}

@@ -25,6 +25,8 @@
   "Freight" and the body "Budget is ready" match "freight budget".
 - A line is marked, and so quoted, if it begins with `>`, after any spaces, or is inside an HTML
   quote. Each part, plain or HTML, is looked at by itself.
+- The quote rules see a line as a reader does. Invisible characters, such as direction marks, are
+  passed over, and any run of spaces of any kind is one space.
 - An "On … wrote:" line is left out if a marked line is next, if it ends the part, or if it has an
   `@` or a time of day (a digit, a colon and a digit) in it. "On Monday the auditor wrote:" before
   the author's own text is counted.

@@ -8,7 +8,7 @@ import ./words
 // Raise this whenever `decode` would give some file a different answer, as after a change to the
 // quote rules or to what a word is. Mail that's already in an index is then read again.
 // rules_version.tests fails at any such change, as a reminder.
-pub const rules_version = 2
+pub const rules_version = 3
 
 pub data Mail {
   date: Moment?,
@@ -80,7 +80,8 @@ fn plain_text(part: mime.Part, edit problems: List<Text>) -> Text {
   }
 
   text = decoded.replace("\r\n", "\n").replace("\r", "\n")
-  if part.headers.content_type() == "text/html" { html_text.to_plain(text) } else { text }
+  plain = if part.headers.content_type() == "text/html" { html_text.to_plain(text) } else { text }
+  plain.lines().map(line => words.as_seen(line)).join("\n")
 }
 
 fn date_of(headers: mime.Headers) -> Moment? {

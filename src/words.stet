@@ -44,6 +44,24 @@ pub fn split(text: Str) -> List<Text> {
 // Whether `split` would find a word. It stops at the first, however long the text is.
 pub fn has_any(text: Str) -> Bool { text.chars.any(c => role(c) is :joins | :alone) }
 
+// Returns a line as a reader sees it, with the same words: nothing invisible, no space at its ends,
+// and one plain space for each run of spaces.
+pub fn as_seen(line: Str) -> Text {
+  var seen = "", gap: Char? = none
+  for c in line.chars {
+    if c.is_space() {
+      gap = ' '
+    } else if c == zero_width_space {
+      gap = gap else c  // It parts two words, but not the halves of an address.
+    } else if not unicode.is_default_ignorable(c) {
+      if gap.take() is some(between) and not seen.is_empty() { seen.push_char(between) }
+      seen.push_char(c)
+    }
+  }
+
+  seen
+}
+
 const ascii_word = ascii_set_where(c => c is 'a'..='z' | 'A'..='Z' | '0'..='9')
 const ascii_gap = ascii_set_where(c => c is not 'a'..='z' | 'A'..='Z' | '0'..='9')
 

@@ -29,3 +29,22 @@ test "a text has a word exactly if splitting it gives one" (text: Text) {
     expect has_any(sample) == not split(sample).is_empty()
   }
 }
+
+const odd_chars: List<Text> = [
+  "a",
+  "予",
+  "\u{301}",
+  " ",
+  "\t",
+  "\u{a0}",
+  "\u{200b}",
+  "\u{ad}",
+  "\u{feff}",
+  "-",
+]
+
+test "a line has the same words as it's seen" (text: Text, picks: List<u8>) {
+  for line in [text, picks.map(pick => odd_chars[Int(pick) % odd_chars.size]).join("")] {
+    expect split(as_seen(line)) == split(line)
+  }
+}

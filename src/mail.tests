@@ -165,3 +165,9 @@ test "a quote's heading is known however its spaces are written" {
   )
   expect counted_html("mine<br>{quote}") == "mine"
 }
+
+test "a list's footer doesn't hide the HTML beside a blank plain part" {
+  body = "multipart/alternative; boundary=in\n\n"
+    + "--in\nContent-Type: text/plain\n\n \n--in\nContent-Type: text/html\n\nrich\n--in--"
+  expect counted(multipart("mixed", [body, "text/plain\n\nfooter"])) == "rich footer"
+}

@@ -171,3 +171,53 @@ test "a list's footer doesn't hide the HTML beside a blank plain part" {
     + "--in\nContent-Type: text/plain\n\n \n--in\nContent-Type: text/html\n\nrich\n--in--"
   expect counted(multipart("mixed", [body, "text/plain\n\nfooter"])) == "rich footer"
 }
+
+type Shape = plain | blank | invisible | html | image | alternative(Shapes) | mixed(Shapes)
+type Shapes = List<Shape> where 1 <= it.size <= 3
+
+// Returns a part from its Content-Type's value on. Its one word is its kind and its place.
+fn Shape.source(self, place: Str) -> Text {
+  match self {
+    :plain => "text/plain\n\nplain{place}"
+    :blank => "text/plain\n\n "
+    :invisible => "text/plain; charset=utf-8\n\n\u{200e}"
+    :html => "text/html\n\n<p>html{place}"
+    :image => "image/png\n\nimage{place}"
+    :alternative(parts) => nested("alternative", parts, place)
+    :mixed(parts) => nested("mixed", parts, place)
+  }
+}
+
+fn nested(kind: Str, parts: [Shape], place: Str) -> Text {
+  var source = "multipart/{kind}; boundary=b{place}x\n\n"
+  for at, part in parts {
+    source.add("--b{place}x\nContent-Type: {part.source("{place}{at}")}\n")
+  }
+
+  "{source}--b{place}x--"
+}
+
+fn Shape.words(self, place: Str) -> List<Text> {
+  match self {
+    :plain => ["plain{place}"]
+    :html => ["html{place}"]
+    :blank | :invisible | :image => []
+    :mixed(parts) => words_of_each(parts, place).flat_map(each => copy each)
+    :alternative(parts) => {
+      versions = words_of_each(parts, place)
+      copy (versions.last_where(each => each.any(word => word.starts_with("plain")))
+        else versions.last_where(each => not each.is_empty())
+        else return [])
+    }
+  }
+}
+
+fn words_of_each(parts: [Shape], place: Str) -> List<List<Text>> {
+  List.filled_by(parts.size, at => parts[at].words("{place}{at}"))
+}
+
+test "each alternative gives its plain text, or else its HTML, whatever is beside it" (
+  shape: Shape,
+) {
+  expect decode("Content-Type: {shape.source("")}\n").words == shape.words("")
+}

@@ -66,20 +66,42 @@ fn authors_lines(texts: [Text]) -> List<Str> {
   texts.flat_map(text => quotes.own_lines(text.lines()))
 }
 
-// Some programs send a blank plain part beside the HTML, which is as good as none.
 fn body_texts(message: mime.Part, edit problems: List<Text>) -> List<Text> {
-  texts = message.body_parts("text/plain").map(part => plain_text(part, edit problems))
-  if texts.any(text => not text.is_blank()) { return texts }
-  message.body_parts("text/html").map(part => plain_text(part, edit problems))
+  pruned = without_blank_versions(message, false, edit problems)
+  pruned.body_parts("text/plain").map(part => plain_text(part, edit problems))
 }
 
-fn plain_text(part: mime.Part, edit problems: List<Text>) -> Text {
-  decoded = part.text_strict() catch e {
+// Some programs send a blank plain part beside the HTML, and it mustn't be the one that's chosen.
+// The parser limits how deep this goes.
+fn without_blank_versions(
+  take part: mime.Part,
+  is_in_alternative: Bool,
+  edit problems: List<Text>,
+) -> mime.Part {
+  if not part.is_multipart { return part }
+  has_choice = is_in_alternative or part.headers.content_type() == "multipart/alternative"
+  for inner in take replace(edit part.parts, []) {
+    if has_choice and is_blank_plain(inner, edit problems) { continue }
+    part.parts.push(without_blank_versions(inner, has_choice, edit problems))
+  }
+
+  part
+}
+
+fn is_blank_plain(part: mime.Part, edit problems: List<Text>) -> Bool {
+  part.headers.content_type() == "text/plain"
+    and part.body_parts("text/plain").all(piece => words.looks_blank(text_of(piece, edit problems)))
+}
+
+fn text_of(part: mime.Part, edit problems: List<Text>) -> Text {
+  part.text_strict() catch e {
     _ = problems.push_unique("{e}")
     part.text_lossy()
   }
+}
 
-  text = decoded.replace("\r\n", "\n").replace("\r", "\n")
+fn plain_text(part: mime.Part, edit problems: List<Text>) -> Text {
+  text = text_of(part, edit problems).replace("\r\n", "\n").replace("\r", "\n")
   plain = if part.headers.content_type() == "text/html" { html_text.to_plain(text) } else { text }
   plain.lines().map(line => words.as_seen(line)).join("\n")
 }

@@ -44,6 +44,10 @@ pub fn split(text: Str) -> List<Text> {
 // Whether `split` would find a word. It stops at the first, however long the text is.
 pub fn has_any(text: Str) -> Bool { text.chars.any(c => role(c) is :joins | :alone) }
 
+pub fn looks_blank(text: Str) -> Bool {
+  text.chars.all(c => c.is_space() or unicode.is_default_ignorable(c))
+}
+
 // Returns a line as a reader sees it, with the same words: nothing invisible, no space at its ends,
 // and one plain space for each run of spaces.
 pub fn as_seen(line: Str) -> Text {

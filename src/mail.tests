@@ -221,3 +221,10 @@ test "each alternative gives its plain text, or else its HTML, whatever is besid
 ) {
   expect decode("Content-Type: {shape.source("")}\n").words == shape.words("")
 }
+
+test "a word that was wrapped in flowed text is put together again" {
+  flowed = "Content-Type: text/plain; format=flowed"
+  expect counted("{flowed}; DelSp=Yes\n\nthe  \nfre \night\nbudget") == "the freight budget"
+  expect counted("{flowed}; delsp=yes\n\nmine \n> the \n> irs\n-- \nAnn") == "mine ann"
+  expect counted("{flowed}\n\nfreight \nbudget") == "freight budget"
+}

@@ -224,3 +224,24 @@ test "lines that read the same are counted the same" (lines: List<Line>, spellin
   body = plain.lines().map(line => spelling.of_line(line)).join("\n")
   expect mail.decode("Content-Type: text/plain; charset=utf-8\n\n\n{body}").words == model(lines)
 }
+
+type Width = Int where 1 <= it <= 30
+
+// Wraps a line as RFC 3676 does with delsp=yes: each piece has the line's mark, and a space at its
+// start, and all but the last have one at their end.
+fn flowed(line: Str, width: Width) -> Text {
+  mark = if line.starts_with(">") { ">" } else { "" }
+  pieces = line.trim_prefix(mark)
+    .char_list()
+    .chunks(width)
+    .map(chars => { "{mark} {chars.map(c => "{c}").join("")}" })
+
+  pieces.join(" \n")
+}
+
+test "flowed text is counted as it was before it was wrapped" (lines: List<Line>, width: Width) {
+  plain = List.filled_by(lines.size, at => lines[at].text(at)).join("\n")
+  body = plain.lines().map(line => flowed(line, width)).join("\n")
+  header = "Content-Type: text/plain; charset=utf-8; format=flowed; delsp=yes"
+  expect mail.decode("{header}\n\n\n{body}").words == model(lines)
+}

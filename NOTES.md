@@ -43,6 +43,7 @@
 - In HTML, every `<blockquote>` is a quote, and so is Yahoo's `<div class="yahoo_quoted">`.
 - An HTML part and a plain one that isn't its alternative, such as a list's footer, are both indexed.
 - A blank plain part counts as none. Attachments and attached messages aren't indexed.
+- Flowed text with delsp=yes has its wrapped lines joined first. Other flowed text is read as it is.
 - A malformed message is logged, and indexed as far as it can be read. A date with no known zone is
   taken as UTC.
 - Neighboring words are 1 apart. Between phrases, the distance is from the end of one to the start

@@ -102,8 +102,36 @@ fn text_of(part: mime.Part, edit problems: List<Text>) -> Text {
 
 fn plain_text(part: mime.Part, edit problems: List<Text>) -> Text {
   text = text_of(part, edit problems).replace("\r\n", "\n").replace("\r", "\n")
-  plain = if part.headers.content_type() == "text/html" { html_text.to_plain(text) } else { text }
+  plain = if part.headers.content_type() == "text/html" {
+    html_text.to_plain(text)
+  } else if wraps_within_words(part.headers) {
+    unwrapped(text)
+  } else {
+    text
+  }
+
   plain.lines().map(line => words.as_seen(line)).join("\n")
+}
+
+// Other flowed text is only wrapped between words. It's left as it is, since some programs that
+// send it also end the lines of a heading with a space.
+fn wraps_within_words(headers: mime.Headers) -> Bool {
+  (headers.param_lossy("content-type", "format") else "").equals_no_case_ascii("flowed")
+    and (headers.param_lossy("content-type", "delsp") else "").equals_no_case_ascii("yes")
+}
+
+// A line that ends in a space goes on in the next, if that has the same quote marks (RFC 3676).
+fn unwrapped(text: Str) -> Text {
+  var joined = "", open_depth: Size? = none
+  for line in text.lines() {
+    depth = line.skip(0, ">")
+    if open_depth != depth { joined.add("\n{line[..depth]}") }
+    content = line[depth..].trim_prefix(" ")
+    joined.add(content.trim_suffix(" "))
+    open_depth = if content.ends_with(" ") and line != "-- " { depth } else { none }
+  }
+
+  joined
 }
 
 fn date_of(headers: mime.Headers) -> Moment? {

@@ -55,3 +55,9 @@ test "nothing inside a blockquote is counted" (pieces: List<Piece>) {
   inside = pieces.map(piece => piece.source).join("")
   expect counted("before<blockquote>{inside}</blockquote>after") == "before after"
 }
+
+test "lines that a style makes are lines too" {
+  reply = "mine\nOn Monday, Ann wrote:\n&gt; theirs\nagain"
+  expect counted(`<div style="white-space: pre-wrap">` + reply + "</div>") == "mine again"
+  expect counted(`<a style="display: block">freight</a>budget`) == "freight budget"
+}

@@ -61,3 +61,34 @@ test "lines that a style makes are lines too" {
   expect counted(`<div style="white-space: pre-wrap">` + reply + "</div>") == "mine again"
   expect counted(`<a style="display: block">freight</a>budget`) == "freight budget"
 }
+
+table Layout | tag: Str | style: Str {
+  inline     | "b"      | "color: red"
+  block      | "div"    | "display: block"
+  cell       | "td"     | "display: table-cell"
+  kept       | "pre"    | "display: block; white-space: pre-wrap"
+}
+
+type Content = word | mark | line_feed | line_break | element(Layout, List<Content>)
+
+// Lays the contents out by elements' own names, or by styles on elements that all have one name.
+fn source_of(contents: [Content], by_style: Bool) -> Text {
+  var source = ""
+  for content in contents {
+    source.add(match content {
+      :word => "word"
+      :mark => "&gt;"
+      :line_feed => "\n"
+      :line_break => if by_style { "<br style='white-space: pre'>" } else { "<br>" }
+      :element(layout, inner) if by_style =>
+        "<span style='{layout.style}'>{source_of(inner, by_style)}</span>"
+      :element(layout, inner) => "<{layout.tag}>{source_of(inner, by_style)}</{layout.tag}>"
+    })
+  }
+
+  source
+}
+
+test "a style makes the same lines as the element that it stands for" (contents: List<Content>) {
+  expect to_plain(source_of(contents, true)) == to_plain(source_of(contents, false))
+}

@@ -41,6 +41,8 @@
 - It's also quoted to its end from an "On … wrote:" line with a mail address in it, if a word of that
   part is counted above it, and no line below it is marked. "@ann" and "Ann @ home" aren't addresses.
 - In HTML, every `<blockquote>` is a quote, and so is Yahoo's `<div class="yahoo_quoted">`.
+- An element's own `style` can make it a block, or keep its line breaks. Style sheets are ignored, and
+  text that a style hides is counted.
 - An HTML part and a plain one that isn't its alternative, such as a list's footer, are both indexed.
 - A blank plain part counts as none. Attachments and attached messages aren't indexed.
 - Flowed text with delsp=yes has its wrapped lines joined first. Other flowed text is read as it is.

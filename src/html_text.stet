@@ -33,6 +33,32 @@ type Page {
   quote: Enclosure = Enclosure {},
   unseen: Enclosure = Enclosure {},
   preformatted: Enclosure = Enclosure {},
+  are_blocks: Map<Text, List<Bool>> = Map(),  // by name, whether each open element is styled as one
+}
+
+fn Page.enter(edit self, tag: html.Tag) {
+  style = appearance.read_style(tag.get("style") else "", none)
+  is_block = style.is_block or style.is_cell
+  @quote.enter(tag.name, is_quote(tag))
+  @unseen.enter(tag.name, is_unseen(tag))
+  if not html.is_void(tag.name) {
+    @preformatted.enter(tag.name, tag.name == "pre" or style.keeps_line_breaks == true)
+    @are_blocks.get_or_insert(tag.name, []).push(is_block)
+  }
+
+  if tag.name == "br" {
+    @start_line()
+  } else if is_block or appearance.separates_words(tag.name) {
+    @end_block()
+  }
+}
+
+fn Page.leave(edit self, name: Str) {
+  @quote.leave(name)
+  @unseen.leave(name)
+  @preformatted.leave(name)
+  was_block = edit @are_blocks.get(name) is some(open) and open.pop() == true
+  if was_block or appearance.separates_words(name) { @end_block() }
 }
 
 fn Page.start_line(edit self) {
@@ -63,22 +89,8 @@ pub fn to_plain(source: Str) -> Text {
   var page = Page {}
   for token in html.tokenizer(source) {
     match token {
-      :start(tag) => {
-        page.quote.enter(tag.name, is_quote(tag))
-        page.unseen.enter(tag.name, is_unseen(tag))
-        page.preformatted.enter(tag.name, tag.name == "pre")
-        if tag.name == "br" {
-          page.start_line()
-        } else if appearance.separates_words(tag.name) {
-          page.end_block()
-        }
-      }
-      :end(name) => {
-        page.quote.leave(name)
-        page.unseen.leave(name)
-        page.preformatted.leave(name)
-        if appearance.separates_words(name) { page.end_block() }
-      }
+      :start(tag) => page.enter(tag)
+      :end(name) => page.leave(name)
       :text(text) => page.add(text)
       :comment(_) => {}
     }

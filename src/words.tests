@@ -48,3 +48,8 @@ test "a line has the same words as it's seen" (text: Text, picks: List<u8>) {
     expect split(as_seen(line)) == split(line)
   }
 }
+
+test "Japanese's long vowel mark is a letter, and a half-width voicing mark is part of one" {
+  expect split("ユーザーID") == split("ユーザー ID")
+  expect split("ﾃﾞｰﾀ") == split("データ")
+}

@@ -53,3 +53,20 @@ test "Japanese's long vowel mark is a letter, and a half-width voicing mark is p
   expect split("ユーザーID") == split("ユーザー ID")
   expect split("ﾃﾞｰﾀ") == split("データ")
 }
+
+test "no letter of Japanese's own blocks joins the Latin letters beside it" {
+  (first, end) = each((0x3000, 0x3100), (0x31f0, 0x3200), (0xff66, 0xffa0))
+  for code in first..end {
+    c = Char.of(u32(code)) else panic("it's no surrogate")
+    if has_any("{c}") {
+      expect (c, split("a{c}b")) == (c, ["a"] + split("{c}") + ["b"])
+    }
+  }
+}
+
+type HalfWidth = u32 where 0xff66 <= it <= 0xff9f
+
+test "half-width kana have the words of their usual forms" (codes: List<HalfWidth>) {
+  text = codes.filter_map(code => Char.of(code)).map(c => "{c}").join("")
+  expect split(text) == split(unicode.nfkc(text))
+}

@@ -15,6 +15,7 @@ const zero_width_space = '\u{200b}'
 fn role(c: Char) -> Role {
   if c == zero_width_space { return :separates }
   if unicode.is_default_ignorable(c) { return :invisible }
+  if c is '\u{ff9e}' | '\u{ff9f}' { return :attaches }  // the half-width forms of two kana accents
   match unicode.category(c) {
     :nonspacing_mark | :spacing_mark | :enclosing_mark => :attaches
     :uppercase_letter | :lowercase_letter | :titlecase_letter | :decimal_number => :joins
@@ -29,6 +30,7 @@ fn role(c: Char) -> Role {
 
 fn is_unspaced(c: Char) -> Bool {
   unicode.script(c) is :han | :hiragana | :katakana | :thai | :lao | :khmer | :myanmar
+    or c is '\u{3000}'..='\u{30ff}' | '\u{ff70}'  // Some, such as ー, belong to no one script.
 }
 
 // Returns the words of a text in order, in lower case and without accents.

@@ -225,7 +225,11 @@ test "a search during updates sees one state, and never an outdated one"
 test "a writer that carries on after the disk has failed loses nothing that it applied" {
   var index = Index.start()
   first = each(0..40)
-  Fs.failing_changes = List.filled_by(each(1, 2, 3, 8), at => first + at)
+
+  // Each entry is how many changes work before the next one fails.
+  are_in_a_row = each(true, false)
+  Fs.failing_changes =
+    List.filled_by(each(1, 2, 3, 8), at => if are_in_a_row and at > 0 { 0 } else { first + at })
   var applied = 0, tried = 0
   for _ in 0..3 {
     {
@@ -244,4 +248,28 @@ test "a writer that carries on after the disk has failed loses nothing that it a
   paths = found()
   expect paths == ["{applied}", "kept"] or paths == ["{tried}", "kept"]
   expect Index.open("index").catalog.files.keys().sorted() == paths
+}
+
+test "while a failed record is still in the log, the segment that it names is kept" {
+  var stuck_count = 0
+  for first in 0..12 {
+    folder = system.any_path("index-{first}")
+    var index = Index.open(folder)
+    index.update(draft_of([("a", "\nword")]), [])
+    Fs.failing_changes = [first] + List.filled(50, 0)
+    index.update(draft_of([("b", "\nword")]), []) catch _ {}
+    if not index.log.is_ok() {
+      stuck_count += 1
+      index.compact()
+      expect io.exists("{folder}/segment-1")
+      Fs.failing_changes = []
+      index.compact()
+      expect not io.exists("{folder}/segment-1")
+      expect search.run(folder, query.parse(["word"])).map(message => message.path[..]) == ["a"]
+    }
+
+    Fs.failing_changes = []
+  }
+
+  expect stuck_count > 0
 }

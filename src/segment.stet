@@ -86,6 +86,7 @@ pub fn Writer.add_word(edit self, word: Str, postings: [u8]) {
 // Ends the file and syncs it, but not its name. Returns how many messages it has.
 pub fn Writer.finish(edit self) -> Size {
   claim if succeeds { io.File.sync returned _ }
+  claim before io.File.add(_, _) { io.File.sync never called }  // So the sync covers all of it.
   claim if succeeds { result == old @paths.size }
 
   @end_message_page()

@@ -4,6 +4,25 @@
 - **Does "another `update` writes nothing" cover the log's own upkeep?** An update with nothing to do
   reads no mail, and writes no segment and no record. But opening the log rewrites its end mark, and
   may trim or copy it. That's how it recovers from a crash, so it stays, for the sake of rule 6.
+- **Should more unmarked quotes be left out?** Gmail's forwards, headings in other languages, a quote
+  with no word of the author's above it, and one that goes on in another part, as after a picture,
+  are all counted. Each new rule could also lose some author's own text, so none was added.
+- **Should an answer below an unmarked quote be found?** It's lost with the quote. The alternative is
+  to count the quote too.
+- **Which mistake is worse around a wrapped "On … wrote:" line?** One that's wrapped after "a.m." is
+  counted. But "On 5 May we ship" is left out, with the line after it, if "Ann wrote:" and a quote
+  come directly below. Loosening or tightening the rule mends one and worsens the other.
+- **Is everything that's marked like a quote one?** The author's ">From here" (an mbox escape),
+  ">5% over", and text that's indented by a `<blockquote>` or follows an unclosed one are left out.
+  Counting them would count some real quotes.
+- **Should text that a reader doesn't see be counted?** HTML that a style hides is, and the body of a
+  multipart whose boundary never appears isn't.
+- **Should there be a largest message?** There's none, so any large file in a folder called cur or new
+  is decoded in memory. 200 MB of random bytes took 4 GB, and one that doesn't fit would end every
+  update. A limit would skip and log it.
+- **Should `--index` have to be a folder of its own?** It's only refused as the rule below says. An
+  index in a watched cur or new is indexed as mail, without end. And a stranger's log.0 or log.1 is
+  left alone but reported as a damaged index, with the advice to remove it.
 
 ## Rules that must always hold
 1. A search finds the person who said something: no word of a quote that the rules below recognize,
@@ -62,6 +81,7 @@
   If it then can't be read, it leaves the index.
 - A new index isn't made in a folder that has a file named like a segment, such as segment-1. Once
   there's an index, it removes any such file that it doesn't use.
+- A control character in a path is printed as `?`.
 - A removed message's words stay in the index's files, unseen, until its segment is next merged.
 - `watch` waits 0.1 s for a burst of changes to settle. It tries again after a minute if the disk is
   full, or a file couldn't be read for a reason other than its mode. Any other failure of the index

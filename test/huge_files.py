@@ -1,0 +1,87 @@
+#!/usr/bin/env python3
+"""Runs the built program on files that are larger than its limits."""
+import base64
+import os
+import random
+import shutil
+import subprocess
+
+PROGRAM = os.environ["PROGRAM"]
+MIB = 1 << 20
+SENT = b"From: ann@example.org\nDate: 4 Jan 2027 10:00 UT\nSubject: Plans\n"
+HTML = SENT + b"Content-Type: text/html\n\n"
+random.seed(1)
+
+
+def write(name, *pieces):
+    os.makedirs(os.path.dirname(f"Mail/{name}"), exist_ok=True)
+    with open(f"Mail/{name}", "wb") as file:
+        file.writelines(pieces)
+
+
+def start_again():
+    shutil.rmtree("Mail")
+    shutil.rmtree("index")
+
+
+def update(exit_code=0, memory="1G"):
+    """Returns the log. Work that doesn't fit in `memory` is stopped, which changes the exit code."""
+    result = subprocess.run(
+        [PROGRAM, "update", "--index", "index", "Mail"],
+        env={**os.environ, "STET_MEMORY": memory},
+        capture_output=True,
+        text=True,
+    )
+    assert result.returncode == exit_code, (result.returncode, result.stderr)
+    return result.stderr.splitlines()
+
+
+def name_of(path):
+    return os.path.relpath(path, os.path.realpath("Mail"))
+
+
+def limited(log):
+    warnings = [line for line in log if line.startswith("warn: ") and " limit=" in line]
+    return sorted({name_of(line.split('"')[1]) for line in warnings})
+
+
+def found(query):
+    result = subprocess.run([PROGRAM, "search", "--index", "index", query], capture_output=True)
+    assert result.returncode == (0 if result.stdout else 1), result.stderr
+    return sorted(name_of(line.split("\t")[0]) for line in result.stdout.decode().splitlines())
+
+
+# Large files that aren't mail at all.
+write("cur/1", SENT, b"\nfreight budget\n")
+write("photos/new/video.mp4", *(random.randbytes(1_000_000) for _ in range(200)))
+write("new/disk.img")
+os.truncate("Mail/new/disk.img", 8_000_000_000)
+assert limited(update()) == ["new/disk.img", "photos/new/video.mp4"]
+assert found("freight budget") == ["cur/1"]
+assert update() == []
+start_again()
+
+# Attachments and pictures use none of the limit on text.
+write(
+    "cur/pdf",
+    SENT + b"Content-Type: multipart/mixed; boundary=edge\n\n--edge\n\nfreight budget\n--edge\n",
+    b"Content-Type: application/pdf\nContent-Transfer-Encoding: base64\n\n",
+    base64.encodebytes(bytes(150_000_000)),
+    b"--edge--\n",
+)
+picture = base64.b64encode(random.randbytes(10_000_000))
+write("cur/picture", HTML, b'<img src="data:image/png;base64,', picture, b'"><p>invoice overdue</p>')
+assert limited(update()) == ["cur/pdf"]
+assert found("freight budget") == ["cur/pdf"] and found("invoice overdue") == ["cur/picture"]
+start_again()
+
+# A long text, with the cut at each place in a line.
+names = [f"cur/{shift}" for shift in range(7)]
+for shift, name in enumerate(names):
+    filler = b"filler\n" * (MIB // 7)
+    write(name, SENT, b"\nalpha", b"." * shift, b"\n", filler * 3, b"beta\n", filler * 2, b"gamma\n")
+assert limited(update()) == names
+assert found("alpha") == found("beta") == found("plans") == names
+for word in ["gamma", "f", "fi", "fil", "fill", "fille"]:
+    assert found(word) == [], word
+start_again()

@@ -185,6 +185,8 @@ fn read_file(file: MailFile) -> Reading {
     }
   }
 
+  claim before mail.decode(given) { given.size <= 64 << 20 }
+
   contents = io.read(file.path) catch e { return :unreadable(e) }
 
   // Anyone can send mail. A message that hit a bug would otherwise stop every later run too.

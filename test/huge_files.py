@@ -85,3 +85,38 @@ assert found("alpha") == found("beta") == found("plans") == names
 for word in ["gamma", "f", "fi", "fil", "fill", "fille"]:
     assert found(word) == [], word
 start_again()
+
+
+def repeated(piece):
+    return piece * (65 * MIB // len(piece))
+
+
+def numbered(pattern):
+    return (pattern % number for number in range(65 * MIB // len(pattern % 0x100000)))
+
+
+def check_beside_other_mail(pieces, **options):
+    write("cur/1", SENT, b"\nfreight budget\n")
+    write("cur/large", *pieces)
+    log = update(**options)
+    assert found("freight budget") == ["cur/1"]
+    return log
+
+
+# Each stage of decoding makes something for every line, tag, word or character that it's given.
+FLOWED = SENT + b"Content-Type: text/plain; format=flowed; delsp=yes\n\n"
+WIDE = b"\x80" * 60 + b"\r\n"  # In Windows-1252, which takes three times the room in UTF-8.
+for head, make in [
+    (SENT + b"\n", lambda: [repeated(b"\n")]),
+    (SENT + b"\n", lambda: [repeated(b"a\r")]),
+    (SENT + b"\n", lambda: [repeated(WIDE)]),
+    (SENT + b"\n", lambda: numbered(b"%x ")),
+    (FLOWED, lambda: [repeated(b" \n")]),
+    (FLOWED, lambda: [repeated(WIDE)]),
+    (HTML, lambda: [repeated(WIDE)]),
+    (HTML, lambda: [b"<blockquote><pre>", repeated(b"\n")]),
+    (HTML, lambda: numbered(b"<a%x>")),
+]:
+    assert limited(check_beside_other_mail([head, b"alpha\n", *make()])) == ["cur/large"]
+    assert found("alpha") == ["cur/large"]
+    start_again()

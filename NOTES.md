@@ -17,9 +17,6 @@
   Counting them would count some real quotes.
 - **Should text that a reader doesn't see be counted?** HTML that a style hides is, and the body of a
   multipart whose boundary never appears isn't.
-- **Should there be a largest message?** There's none, so any large file in a folder called cur or new
-  is decoded in memory. 200 MB of random bytes took 4 GB, and one that doesn't fit would end every
-  update. A limit would skip and log it.
 - **Should `--index` have to be a folder of its own?** It's only refused as the rule below says. An
   index in a watched cur or new is indexed as mail, without end. And a stranger's log.0 or log.1 is
   left alone but reported as a damaged index, with the advice to remove it.
@@ -76,6 +73,8 @@
   first side has the second within the distance.
 - A message is a regular file, not named with a leading dot, directly in a folder called cur or new.
   Links below the named folders aren't followed. Flags in a file's name, such as T, are ignored.
+- A file that's cut at 64 MiB in the middle of a UTF-8 character loses that character. It may also be
+  logged as malformed, as it would be if it ended there.
 - A folder that can't be read is logged, and keeps the messages that it had in the index.
 - A file is read again when its size, time or inode changes, or if it was indexed under other rules.
   If it then can't be read, it leaves the index.

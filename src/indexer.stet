@@ -17,7 +17,10 @@ const overhead_per_file = 1 << 10
 
 const files_per_round = 512  // how many the cores share out at a time
 
-type Reading = ready(Prepared, problems: List<Text>) | unreadable(io.Error) | undecodable
+type Reading = ready(Prepared, Remarks) | unreadable(io.Error) | undecodable
+
+// What the log should say about a message that was indexed.
+data Remarks { is_file_cut: Bool, problems: List<Text> }
 
 // What was left out. A file that has just disappeared doesn't count.
 pub data Skipped { count: Int = 0, is_worth_retrying: Bool = false }
@@ -141,14 +144,9 @@ fn read_batch(files: [MailFile], edit skipped: Skipped) -> Draft {
 
       name = round[at].name
       match reading {
-        :ready(prepared, problems) => {
+        :ready(prepared, remarks) => {
           gathered.add(prepared)
-          if not problems.is_empty() {
-            logging.warn("indexed a malformed message", [
-              ("path", "{name}"),
-              ("problems", "{problems.join("; ")}"),
-            ])
-          }
+          remarks.log(name)
         }
         :unreadable(e) if maildirs.means_absent(e) => {}
         :unreadable(e) => {
@@ -166,6 +164,22 @@ fn read_batch(files: [MailFile], edit skipped: Skipped) -> Draft {
   gathered
 }
 
+fn Remarks.log(self, name: Str) {
+  if @is_file_cut {
+    logging.warn("read only the start of a large file", [
+      ("path", "{name}"),
+      ("limit", "{mail.max_file_bytes >> 20} MiB"),
+    ])
+  }
+
+  if not @problems.is_empty() {
+    logging.warn("indexed a malformed message", [
+      ("path", "{name}"),
+      ("problems", "{@problems.join("; ")}"),
+    ])
+  }
+}
+
 spec fn is_read_from(gathered: Draft, files: [MailFile]) -> Bool {
   every path, message in gathered.messages {
     any file in files { file.name == path and file.stamp == message.stamp }
@@ -179,21 +193,41 @@ fn read_file(file: MailFile) -> Reading {
 
   claim if result is :ready(prepared, _) {
     any mail.decode(decoded_file) returned decoded {
-      prepared.text == decoded.words and any io.read(path, _) returned contents {
-        path == file.path and contents == decoded_file
+      prepared.text == decoded.words and any read_start(path, _) returned start {
+        path == file.path and start.bytes == decoded_file
       }
     }
   }
 
   claim before mail.decode(given) { given.size <= 64 << 20 }
 
-  contents = io.read(file.path) catch e { return :unreadable(e) }
+  contents = read_start(file.path, mail.max_file_bytes) catch e { return :unreadable(e) }
 
   // Anyone can send mail. A message that hit a bug would otherwise stop every later run too.
   tasks.isolated(() => {
-    decoded = mail.decode(contents)
-    Reading.ready(draft.prepare(file.name, file.stamp, decoded), decoded.problems)
+    decoded = mail.decode(contents.bytes)
+    remarks = Remarks { is_file_cut: contents.is_cut, problems: decoded.problems }
+    Reading.ready(draft.prepare(file.name, file.stamp, decoded), remarks)
   }) catch _ {
     :undecodable
   }
+}
+
+data FileStart { bytes: List<u8>, is_cut: Bool }
+
+fn read_start(path: Path, max_bytes: Size) -> FileStart {
+  claim if succeeds { result.bytes.size <= max_bytes }
+  claim if succeeds and not result.is_cut {
+    any io.read(named, _) returned contents { named == path and contents == result.bytes }
+  }
+
+  whole = io.read(path, max_bytes) catch io.Error { reason: :too_large, .. } {
+    var bytes = io.open(path).read_exact(0, max_bytes) else fail io.error(path, :changed)
+
+    // Half a character would make UTF-8 that isn't labeled look like some other charset.
+    bytes.truncate(bytes.trim_partial_char().size)
+    return FileStart { bytes, is_cut: true }
+  }
+
+  FileStart { bytes: whole, is_cut: false }
 }

@@ -10,13 +10,14 @@ import ./samples
 table recorded_answers(version: Int) -> Str {
   2    => "793e9bb0cd8e58ae"
   3    => "edc5080b8325313a"
+  4    => "edc5080b8325313a"
   else => "this version has no row yet"
 }
 
 // No sample can show a rule that's yet to be written, so any edit to the rules' code fails a test.
 // If it gives some file a different answer, raise `rules_version`, and add such a file below. In
 // either case, then put the new digest here.
-const recorded_code = "7c90dc4c2fe44169"
+const recorded_code = "b10996203c565e04"
 
 const mail_code: [u8] = embed "mail.stet"
 const html_text_code: [u8] = embed "html_text.stet"

@@ -31,7 +31,8 @@
 5. Indexing the same file twice leaves the same postings as indexing it once.
 6. A crash in the middle of an update loses nothing that was applied, and leaves an index that works.
 7. My mail is only ever read.
-8. What the author wrote is found, unless one of the quote rules leaves its line out.
+8. What the author wrote is found, unless one of the quote rules leaves its line out, or it's past
+   the first 64 MiB of its file or the first 4 MiB of its body's text.
 9. An older index that has caught up answers as a fresh one does.
 
 ## Other rules
@@ -75,6 +76,8 @@
   Links below the named folders aren't followed. Flags in a file's name, such as T, are ignored.
 - A file that's cut at 64 MiB in the middle of a UTF-8 character loses that character. It may also be
   logged as malformed, as it would be if it ended there.
+- A body's text is measured in UTF-8, with its quotes and spaces, and one byte for each line break.
+  An HTML quote's lines each take one more, as a plain one's `>` would. The subject isn't part of it.
 - A folder that can't be read is logged, and keeps the messages that it had in the index.
 - A file is read again when its size, time or inode changes, or if it was indexed under other rules.
   If it then can't be read, it leaves the index.

@@ -1,6 +1,7 @@
 // Turns an HTML part into plain text. Its quotes are marked with ">", as a plain part's would be,
 // so that one rule decides what's quoted.
 import html
+import system
 import html/appearance
 
 // Tracks whether the text is inside an element of some kind, such as a quote.
@@ -28,12 +29,16 @@ fn is_unseen(tag: html.Tag) -> Bool {
     and not (tag.foreign and tag.is_self_closing)
 }
 
+const max_char_bytes = 4
+
 type Page {
+  room: Size,  // how much of the text is wanted
   text: Text = "",
   quote: Enclosure = Enclosure {},
   unseen: Enclosure = Enclosure {},
   preformatted: Enclosure = Enclosure {},
-  are_blocks: Map<Text, List<Bool>> = Map(),  // by name, whether each open element is styled as one
+  // By name, whether each open element is styled as one, from the first that is.
+  are_blocks: Map<Text, List<Bool>> = Map(),
 }
 
 fn Page.enter(edit self, tag: html.Tag) {
@@ -43,7 +48,9 @@ fn Page.enter(edit self, tag: html.Tag) {
   @unseen.enter(tag.name, is_unseen(tag))
   if not html.is_void(tag.name) {
     @preformatted.enter(tag.name, tag.name == "pre" or style.keeps_line_breaks == true)
-    @are_blocks.get_or_insert(tag.name, []).push(is_block)
+    if is_block or @are_blocks.has(tag.name) {
+      @are_blocks.get_or_insert(tag.name, []).push(is_block)
+    }
   }
 
   if tag.name == "br" {
@@ -67,27 +74,31 @@ fn Page.start_line(edit self) {
 
 // The edge of a block ends a line that has something on it, and doesn't add an empty one.
 fn Page.end_block(edit self) {
+  if @quote.is_open() and @text.ends_with("\n>") { return }
   if @text.ends_with("\n") { _ = @text.pop() }
   @start_line()
 }
 
 fn Page.add(edit self, text: Str) {
   if @unseen.is_open() { return }
+  enough = @room + max_char_bytes
   if not @preformatted.is_open() {
     shown = if @text.ends_with("\n") { text.trim_start() } else { text }
-    @text.add(shown.replace("\n", " "))
+    @text.add(shown.first_bytes(enough).replace("\n", " "))
     return
   }
 
-  for index, line in text.split('\n').list() {
+  for index, line in text.first_bytes(enough).split('\n').list() {
     if index > 0 { @start_line() }
     @text.add(line)
   }
 }
 
-pub fn to_plain(source: Str) -> Text {
-  var page = Page {}
+// It may leave out what comes after the first character that doesn't fit in `room`.
+pub fn to_plain(source: Str, room: Size = system.no_limit) -> Text {
+  var page = Page { room }
   for token in html.tokenizer(source) {
+    if page.text.size > room { break }
     match token {
       :start(tag) => page.enter(tag)
       :end(name) => page.leave(name)

@@ -20,7 +20,7 @@ const files_per_round = 512  // how many the cores share out at a time
 type Reading = ready(Prepared, Remarks) | unreadable(io.Error) | undecodable
 
 // What the log should say about a message that was indexed.
-data Remarks { is_file_cut: Bool, problems: List<Text> }
+data Remarks { is_file_cut: Bool, is_text_cut: Bool, problems: List<Text> }
 
 // What was left out. A file that has just disappeared doesn't count.
 pub data Skipped { count: Int = 0, is_worth_retrying: Bool = false }
@@ -172,6 +172,13 @@ fn Remarks.log(self, name: Str) {
     ])
   }
 
+  if @is_text_cut {
+    logging.warn("indexed only the start of a long text", [
+      ("path", "{name}"),
+      ("limit", "{mail.max_text_bytes >> 20} MiB"),
+    ])
+  }
+
   if not @problems.is_empty() {
     logging.warn("indexed a malformed message", [
       ("path", "{name}"),
@@ -206,7 +213,12 @@ fn read_file(file: MailFile) -> Reading {
   // Anyone can send mail. A message that hit a bug would otherwise stop every later run too.
   tasks.isolated(() => {
     decoded = mail.decode(contents.bytes)
-    remarks = Remarks { is_file_cut: contents.is_cut, problems: decoded.problems }
+    remarks = Remarks {
+      is_file_cut: contents.is_cut,
+      is_text_cut: decoded.is_text_cut,
+      problems: decoded.problems,
+    }
+
     Reading.ready(draft.prepare(file.name, file.stamp, decoded), remarks)
   }) catch _ {
     :undecodable

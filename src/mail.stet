@@ -13,28 +13,34 @@ pub const rules_version = 4
 // Only this much of a file is read, as if it ended there.
 pub const max_file_bytes = 64 << 20
 
+// Only this much of the body's text is looked at, as if it ended there.
+pub const max_text_bytes = 4 << 20
+
 pub data Mail {
   date: Moment?,
   sender: Text,
   words: List<Text>,     // the counted words: the subject's, and then the body's
   problems: List<Text>,  // how it's malformed, if it is
+  is_text_cut: Bool = false,
 }
 
 // Reads as much as it can of any input, as a mail viewer does.
-pub fn decode(file: [u8]) -> Mail {
-  claim any body_texts(message, _) returned texts {
+pub fn decode(file: [u8], text_limit: Size = max_text_bytes) -> Mail {
+  claim any body_of(message, limit, _) returned body {
     identical(message, mime.parse(file, mime.Limits {}).0)
-      and result.words == counted_words(subject_of(message), texts)
+      and limit == text_limit
+      and result.words == counted_words(subject_of(message), body.texts)
   }
 
   (message, flaws) = mime.parse(file, mime.Limits {})
   var problems = flaws.map(flaw => "{flaw}")
-  counted = counted_words(subject_of(message), body_texts(message, edit problems))
+  body = body_of(message, text_limit, edit problems)
+  counted = counted_words(subject_of(message), body.texts)
   date = date_of(message.headers)
   if date is none { problems.push("it has no valid date") }
   sender = sender_of(message.headers)
   if sender.is_empty() { problems.push("it has no sender") }
-  Mail { date, sender, words: counted, problems }
+  Mail { date, sender, words: counted, problems, is_text_cut: body.is_cut }
 }
 
 fn subject_of(message: mime.Part) -> Text { message.headers.get_text("subject") else "" }
@@ -69,9 +75,20 @@ fn authors_lines(texts: [Text]) -> List<Str> {
   texts.flat_map(text => quotes.own_lines(text.lines()))
 }
 
-fn body_texts(message: mime.Part, edit problems: List<Text>) -> List<Text> {
+// The chosen parts' texts, with their lines as a reader sees them.
+data Body { texts: List<Text>, is_cut: Bool }
+
+fn body_of(message: mime.Part, text_limit: Size, edit problems: List<Text>) -> Body {
   pruned = without_blank_versions(message, false, edit problems)
-  pruned.body_parts("text/plain").map(part => plain_text(part, edit problems))
+  var texts = List<Text>(), room = text_limit
+  for part in pruned.body_parts("text/plain") {
+    text = plain_text(part, room, edit problems)
+    texts.push(words.cut_to(text, room).lines().map(line => words.as_seen(line)).join("\n"))
+    if text.size > room { return Body { texts, is_cut: true } }
+    room -= text.size
+  }
+
+  Body { texts, is_cut: false }
 }
 
 // Some programs send a blank plain part beside the HTML, and it mustn't be the one that's chosen.
@@ -103,17 +120,17 @@ fn text_of(part: mime.Part, edit problems: List<Text>) -> Text {
   }
 }
 
-fn plain_text(part: mime.Part, edit problems: List<Text>) -> Text {
-  text = text_of(part, edit problems).replace("\r\n", "\n").replace("\r", "\n")
-  plain = if part.headers.content_type() == "text/html" {
-    html_text.to_plain(text)
+// It may leave out what comes after the first character that doesn't fit in `room`.
+fn plain_text(part: mime.Part, room: Size, edit problems: List<Text>) -> Text {
+  var text = text_of(part, edit problems)
+  for ending in ["\r\n", "\r"] { text = text.replace(ending, "\n") }
+  if part.headers.content_type() == "text/html" {
+    html_text.to_plain(text, room)
   } else if wraps_within_words(part.headers) {
     unwrapped(text)
   } else {
     text
   }
-
-  plain.lines().map(line => words.as_seen(line)).join("\n")
 }
 
 // Other flowed text is only wrapped between words. It's left as it is, since some programs that
@@ -126,7 +143,7 @@ fn wraps_within_words(headers: mime.Headers) -> Bool {
 // A line that ends in a space goes on in the next, if that has the same quote marks (RFC 3676).
 fn unwrapped(text: Str) -> Text {
   var joined = "", open_depth: Size? = none
-  for line in text.lines() {
+  for line in text.trim_suffix("\n").split('\n') {
     depth = line.skip(0, ">")
     if open_depth != depth { joined.add("\n{line[..depth]}") }
     content = line[depth..].trim_prefix(" ")

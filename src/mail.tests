@@ -228,3 +228,50 @@ test "a word that was wrapped in flowed text is put together again" {
   expect counted("{flowed}; delsp=yes\n\nmine \n> the \n> irs\n-- \nAnn") == "mine ann"
   expect counted("{flowed}\n\nfreight \nbudget") == "freight budget"
 }
+
+fn counted_within(file: Str, text_limit: Size) -> (Text, Bool) {
+  mail = decode(file, text_limit)
+  (mail.words.join(" "), mail.is_text_cut)
+}
+
+test "the limit on text is shared by the chosen parts, and nothing else uses any" {
+  file = "Subject: Plans\n" + multipart("mixed", [
+    "text/plain\nContent-Transfer-Encoding: base64\n\nb25lIHR3bw==",
+    "application/pdf\n\nnot a part of the text",
+    "text/html\n\n<style>p</style><img src='data:AAAA'>thr<b>e</b>&#101; four",
+    "text/plain\n\n5",
+  ])
+
+  expect counted_within(file, 0) == ("plans", true)
+  expect counted_within(file, 6) == ("plans one", true)
+  expect counted_within(file, 7) == ("plans one two", true)
+  expect counted_within(file, 11) == ("plans one two", true)
+  expect counted_within(file, 12) == ("plans one two three", true)
+  expect counted_within(file, 17) == ("plans one two three four", true)
+  expect counted_within(file, 18) == ("plans one two three four 5", false)
+}
+
+test "empty elements use none of the limit, even in a quote" {
+  empty = "<div></div>".repeat(100)
+  file = "Content-Type: text/html\n\n{empty}<blockquote>{empty}</blockquote>mine"
+  expect counted_within(file, 10) == ("mine", false)
+}
+
+test "a cut never makes a word out of a piece of one, however the text is written" {
+  file = each(
+    "text/plain; charset=utf-8\n\nfreight 𐐀𐐀\r\nbudget",
+    "text/plain; charset=utf-8; format=flowed; delsp=yes\n\nfre \night 𐐀 \n𐐀\nbud \nget",
+    "text/html; charset=utf-8\n\nfr<b>eight</b> 𐐀𐐀<br>bud<!-- -->g&#101;t",
+    "text/html; charset=utf-8\n\n<pre>freight 𐐀𐐀\nbudget",
+  )
+
+  var seen = List<Text>()
+  for limit in 0..30 { seen.push(counted_within("Content-Type: {file}", limit).0) }
+  seen.dedup()
+  expect seen == ["", "freight", "freight 𐐨𐐨", "freight 𐐨𐐨 budget"]
+}
+
+test "the quote rules see a text as if it ended at the cut" {
+  file = "\nmine\nOn Monday, Ann wrote:\n> theirs\nagain"
+  for limit in 26..40 { expect counted_within(file, limit) == ("mine", true) }
+}

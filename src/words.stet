@@ -46,6 +46,28 @@ pub fn split(text: Str) -> List<Text> {
 // Whether `split` would find a word. It stops at the first, however long the text is.
 pub fn has_any(text: Str) -> Bool { text.chars.any(c => role(c) is :joins | :alone) }
 
+// Returns the text's first `max_bytes`, without a word that goes on past them. An accent or an
+// invisible character is taken as part of the word before it.
+pub fn cut_to(text: Str, max_bytes: Size) -> Str {
+  claim result.size <= max_bytes and text.starts_with(result)
+  claim if text.size <= max_bytes { result == text }
+
+  if text.size <= max_bytes { return text }
+  var at = 0, last_edge = 0, can_grow = false
+  for c in text.chars {
+    if at > max_bytes { break }
+    kind = role(c)
+    if kind is :separates | :alone or (kind is :joins and not can_grow) {
+      last_edge = at
+      can_grow = kind is :joins
+    }
+
+    at += c.utf8_size()
+  }
+
+  text.first_bytes(last_edge)
+}
+
 pub fn looks_blank(text: Str) -> Bool {
   text.chars.all(c => c.is_space() or unicode.is_default_ignorable(c))
 }

@@ -70,3 +70,28 @@ test "half-width kana have the words of their usual forms" (codes: List<HalfWidt
   text = codes.filter_map(code => Char.of(code)).map(c => "{c}").join("")
   expect split(text) == split(unicode.nfkc(text))
 }
+
+// Returns the words of the longest start of these pieces that fits, and ends where a word may.
+fn words_that_fit(pieces: [Text], max_bytes: Size) -> List<Text> {
+  fitting = List
+    .filled_by(pieces.size + 1, count => pieces[..count].join(""))
+    .filter(start => start.size <= max_bytes)
+  split(fitting[fitting.size - 1])
+}
+
+const whole_words: List<Text> = ["a", "filler", "café", "cafe\u{301}", "ca\u{ad}fé", "किताब", "𐐀𐐀"]
+const unspaced_words: List<Text> = ["予", "ﾃﾞ", "𠀀"]
+const gaps: List<Text> = [" ", "\n", "-", "—", "\u{a0}", "\u{200b}", "🙂"]
+
+test "a cut keeps each word that fits, and no piece of another" (picks: List<(u8, u8)>) {
+  breaks = gaps + unspaced_words
+  var pieces = List<Text>()
+  for (word, gap) in picks {
+    pieces.extend([whole_words[Int(word) % whole_words.size], breaks[Int(gap) % breaks.size]])
+  }
+
+  text = pieces.join("")
+  for max_bytes in 0..=text.size {
+    expect split(cut_to(text, max_bytes)) == words_that_fit(pieces, max_bytes)
+  }
+}

@@ -92,7 +92,9 @@ def repeated(piece):
 
 
 def numbered(pattern):
-    return (pattern % number for number in range(65 * MIB // len(pattern % 0x100000)))
+    """Fills a file with the pattern, which has a different number each time."""
+    block = b"".join(pattern % (b"@%04x" % low) for low in range(1 << 16))
+    return (block.replace(b"@", b"%02x" % high) for high in range(65 * MIB // len(block) + 1))
 
 
 def check_beside_other_mail(pieces, **options):
@@ -110,12 +112,12 @@ for head, make in [
     (SENT + b"\n", lambda: [repeated(b"\n")]),
     (SENT + b"\n", lambda: [repeated(b"a\r")]),
     (SENT + b"\n", lambda: [repeated(WIDE)]),
-    (SENT + b"\n", lambda: numbered(b"%x ")),
+    (SENT + b"\n", lambda: numbered(b"%s ")),
     (FLOWED, lambda: [repeated(b" \n")]),
     (FLOWED, lambda: [repeated(WIDE)]),
     (HTML, lambda: [repeated(WIDE)]),
     (HTML, lambda: [b"<blockquote><pre>", repeated(b"\n")]),
-    (HTML, lambda: numbered(b"<a%x>")),
+    (HTML, lambda: numbered(b"<a%s>")),
 ]:
     assert limited(check_beside_other_mail([head, b"alpha\n", *make()])) == ["cur/large"]
     assert found("alpha") == ["cur/large"]

@@ -4,12 +4,18 @@ import os
 import subprocess
 
 PROGRAM = os.environ["PROGRAM"]
-COUNT = 500_000
+ROOM = (4 << 20) - 100  # Nearly all the text that's looked at.
+
+
+def repeated(lines):
+    return lines * (ROOM // len(lines))
+
+
 bodies = {
-    "fields": "From: Ann\nDate: Monday\nTo: Bob\n" * COUNT,
-    "attributions": "Hello\nOn Monday, Ann <ann@example.org> wrote:\n" * COUNT + "> quoted\n",
-    "headings": "--- Original Message ---\nOn Monday, Ann wrote:\n> quoted\n" * COUNT,
-    "blanks": "--- Original Message ---\n" + "\n" * COUNT + "> quoted\n",
+    "fields": repeated("From: Ann\nDate: Monday\nTo: Bob\n"),
+    "attributions": repeated("Hello\nOn Monday, Ann <ann@example.org> wrote:\n") + "> quoted\n",
+    "headings": repeated("--- Original Message ---\nOn Monday, Ann wrote:\n> quoted\n"),
+    "blanks": "--- Original Message ---\n" + repeated("\n") + "> quoted\n",
 }
 
 os.makedirs("mail/cur")

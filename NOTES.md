@@ -1,6 +1,10 @@
 # Notes
 
 ## Open questions about the spec
+- **May a file that's built to exhaust memory be skipped?** Within both limits on size, one tag with
+  millions of attributes, 64 MiB of headers or a flood of uuencoded files can still take gigabytes in
+  the libraries that decode mail. "Skip nothing" and rule 10 then clash, and rule 10 wins: a file that
+  needs over 600 MiB counts as one that can't be decoded.
 - **Does "another `update` writes nothing" cover the log's own upkeep?** An update with nothing to do
   reads no mail, and writes no segment and no record. But opening the log rewrites its end mark, and
   may trim or copy it. That's how it recovers from a crash, so it stays, for the sake of rule 6.
@@ -34,6 +38,8 @@
 8. What the author wrote is found, unless one of the quote rules leaves its line out, or it's past
    the first 64 MiB of its file or the first 4 MiB of its body's text.
 9. An older index that has caught up answers as a fresh one does.
+10. However large one file is, it can't make an update take 1 GB of memory, or keep other mail from
+    being found.
 
 ## Other rules
 - A word is a run of letters and digits, so "Ann's" and "e-mail" are two words each. In Chinese,

@@ -17,6 +17,11 @@ const overhead_per_file = 1 << 10
 
 const files_per_round = 512  // how many the cores share out at a time
 
+// One file mustn't make an update take 1 GB. This fits any text within the limits on size, and
+// leaves room for the rest of a batch. Only a file that's built to swell, as by millions of
+// attributes in one tag, needs more.
+const memory_per_file = 600 << 20
+
 type Reading = ready(Prepared, Remarks) | unreadable(io.Error) | undecodable
 
 // What the log should say about a message that was indexed.
@@ -208,10 +213,9 @@ fn read_file(file: MailFile) -> Reading {
 
   claim before mail.decode(given) { given.size <= 64 << 20 }
 
-  contents = read_start(file.path, mail.max_file_bytes) catch e { return :unreadable(e) }
-
   // Anyone can send mail. A message that hit a bug would otherwise stop every later run too.
-  tasks.isolated(() => {
+  tasks.isolated(limits: tasks.Limits { memory: memory_per_file }, () => {
+    contents = read_start(file.path, mail.max_file_bytes) catch e { return Reading.unreadable(e) }
     decoded = mail.decode(contents.bytes)
     remarks = Remarks {
       is_file_cut: contents.is_cut,

@@ -122,3 +122,14 @@ for head, make in [
     assert limited(check_beside_other_mail([head, b"alpha\n", *make()])) == ["cur/large"]
     assert found("alpha") == ["cur/large"]
     start_again()
+
+# The libraries make a list of a tag's attributes, and of a part's uuencoded files. One that's made
+# to be endless has to be given up, though the machine has room for it.
+for head, piece in [(HTML + b"<a", b" a"), (SENT + b"\n", b"a\nbegin 644 a\n#86)C\n`\nend\n")]:
+    log = check_beside_other_mail([head, repeated(piece)], exit_code=1, memory="8G")
+    assert any(line.startswith("error: skipped") and "cur/large" in line for line in log), log
+    start_again()
+
+# Even reading a file may take more memory than there is.
+check_beside_other_mail([SENT, repeated(b"\n")], exit_code=1, memory="40M")
+start_again()

@@ -1,7 +1,8 @@
 // These tests run the real main on a simulated machine.
+import file_details
 import server/scenarios {
-  CommandResult, check_all_or_nothing, check_concurrent, power_loss, read_file, read_file_bytes,
-  remove_file, run_command, write_file,
+  CommandResult, check_all_or_nothing, check_concurrent, main_host, power_loss, read_file,
+  read_file_bytes, remove_file, run_command, write_file,
 }
 
 const budget = """
@@ -107,6 +108,46 @@ test "after any damage to a segment, a command is right or says that it's damage
     // This search reads every page, but an update has no need of the words.
     expect run_command("search --index i plans") == damaged
     expect [CommandResult {}, damaged].has(run_command("update --index i mail"))
+  })
+}
+
+// Returns the name of everything on the machine, with the contents of each file.
+fn whole_disk() -> List<(Text, List<u8>?)> {
+  names = main_host().run_function(() => {
+    (io.walk(".", _ => true) catch e { panic("{e}") }).map(entry => copy entry.name)
+  })
+
+  names.map(name => (copy name, read_file_bytes(name)))
+}
+
+fn make_folder(name: Str) {
+  main_host().run_function(() => io.make_folders(system.any_path(name)) catch e { panic("{e}") })
+}
+
+fn make_link(name: Str, target: Str) {
+  main_host().run_function(() => {
+    file_details.make_symlink(system.any_path(target), system.any_path(name)) catch e {
+      panic("{e}")
+    }
+  })
+}
+
+fn expect_refusal(command: Str, message: Str) {
+  before = whole_disk()
+  expect run_command(command) == refusal(message)
+  expect whole_disk() == before
+}
+
+const is_for_mail = "is a folder called cur or new, where mail belongs, so give --index another"
+
+test "the index isn't put among the mail" with scenarios {
+  with_mail(() => {
+    remove_file("mail/new/2")
+    make_link("link", "mail/new")
+    expect_refusal("--index mail/new update mail", "mail/new {is_for_mail}")
+    expect_refusal("--index link watch mail", "link {is_for_mail}")
+    expect_refusal("--index mail/sub/cur update mail", "mail/sub/cur {is_for_mail}")
+    expect run_command("--index mail/.index update mail").exit_code == 0
   })
 }
 

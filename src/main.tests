@@ -151,6 +151,38 @@ test "the index isn't put among the mail" with scenarios {
   })
 }
 
+type Route = missing | missing_with_parent | empty | link | link_to_link | link_above | back_up
+
+// Returns a path to a folder with this name, after making what's on the way.
+fn Route.to(self, name: Str) -> Text {
+  if self is not :missing | :missing_with_parent | :link_above { make_folder("mail/box/{name}") }
+  if self is not :missing_with_parent { make_folder("mail/box/other") }
+  make_link("link", if self is :link_above { "mail/box" } else { "mail/box/{name}" })
+  make_link("second", "link")
+  match self {
+    :missing | :missing_with_parent | :empty => "mail/box/{name}"
+    :link => "link"
+    :link_to_link => "second"
+    :link_above => "link/{name}"
+    :back_up => "mail/box/other/../{name}"
+  }
+}
+
+test "a folder is refused exactly if it's a cur or a new, however it's reached" with scenarios {
+  with_mail(() => {
+    name = each("cur", "new", "renew", "cur.d", "new/index")
+    path = each(Route.all).to(name) + each("", "/", "/./")
+    if name is "cur" | "new" {
+      before = whole_disk()
+      result = run_command("--index {path} update mail")
+      expect result.exit_code == 2 and result.stderr.contains(is_for_mail)
+      expect whole_disk() == before
+    } else {
+      expect run_command("--index {path} update mail").exit_code == 0
+    }
+  })
+}
+
 test "a file of the user's isn't taken for a segment that a crash left behind" with scenarios {
   with_mail(() => {
     write_file("videos/segment-1", "a film")

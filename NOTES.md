@@ -40,6 +40,7 @@
 9. An older index that has caught up answers as a fresh one does.
 10. However large one file is, it can't make an update take 1 GB of memory, or keep other mail from
     being found.
+11. No index file is ever written directly in a folder called cur or new.
 
 ## Other rules
 - A word is a run of letters and digits, so "Ann's" and "e-mail" are two words each. In Chinese,

@@ -6,6 +6,7 @@ import io
 import server/wal
 import ./catalog { Catalog, Change, Files }
 import ./draft { Draft }
+import ./location
 import ./manifest { Manifest, NewSegment, Place, SegmentNumber, Update }
 import ./merging { FanIn }
 import ./segment
@@ -16,6 +17,9 @@ const checkpoint_bytes = 64 << 10  // Every search replays the log, so it's kept
 
 // Another process has the index open for changes.
 pub data Busy {}
+
+// The folder is a maildir's cur or new.
+pub data AmongMail {}
 
 // The folder has no index, but has files that one would take for its own.
 pub data Occupied {}
@@ -35,6 +39,7 @@ pub unique type Index {
 
 // Creates the index if there's none.
 pub fn Index.open(path: Path) -> Index {
+  if location.is_for_mail(path) { fail AmongMail {} }
   io.make_private_folders(path)
   folder = io.Folder.open_to_edit(path)
   lock = folder.lock(0s) catch io.Error { reason: :busy, .. } { fail Busy {} }

@@ -37,9 +37,13 @@ pub fn Root.name_of(self, below: Str) -> Text {
 }
 
 // A maildir keeps its messages in cur/ and new/. Those in tmp/ are still being delivered.
+pub fn is_message_folder(name: Str) -> Bool { name is "cur" | "new" }
+
 pub fn is_message(path: Str) -> Bool {
   (folder, some(name)) = path.cut_last('/') else return false
-  (folder.ends_with("/cur") or folder.ends_with("/new")) and not name.starts_with(".")
+  folder.cut_last('/') is (_, some(folder_name))
+    and is_message_folder(folder_name)
+    and not name.starts_with(".")
 }
 
 pub data MailFile { name: Text, path: Path, stamp: Stamp }

@@ -8,7 +8,7 @@ import printf
 import settings
 import system
 import time
-import ./index { Busy, Index, Occupied }
+import ./index { AmongMail, Busy, Index, Occupied }
 import ./indexer
 import ./maildirs { Root, Survey }
 import ./postings { Damaged }
@@ -101,6 +101,7 @@ fn main() -> u8 {
         "mailsearch: the index in {folder} is damaged; remove it, and it will be rebuilt"
       error.Error { cause: :missing, .. } => "mailsearch: there's no index in {folder} yet"
       Busy(_) => "mailsearch: another mailsearch is updating {folder}"
+      AmongMail(_) => "mailsearch: {folder} is a folder called cur or new, where mail belongs, so give --index another"
       Occupied(_) =>
         "mailsearch: {folder} has segment files but no log, so give --index an empty folder"
       error.Error(e) => "mailsearch: {e.detail()}"

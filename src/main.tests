@@ -192,6 +192,27 @@ test "a file of the user's isn't taken for a segment that a crash left behind" w
   })
 }
 
+const is_occupied = "has no index and isn't empty, so give --index an empty folder"
+
+test "an index isn't made among the user's files" with scenarios {
+  with_mail(() => {
+    write_file("docs/thesis.txt", "my thesis")
+    if each(true, false) { write_file("docs/log.0", "my log") }
+    expect_refusal("--index docs update mail", "docs {is_occupied}")
+  })
+}
+
+test "an index goes on working beside a file that's put there later" with scenarios {
+  with_mail(() => {
+    _ = run_command("--index docs update mail")
+    write_file("docs/thesis.txt", "my thesis")
+    remove_file("mail/new/2")
+    expect run_command("--index docs update mail").exit_code == 0
+    expect run_command("--index docs search plans") == CommandResult { stdout: budget_line }
+    expect read_file("docs/thesis.txt") == "my thesis"
+  })
+}
+
 const names_like_ours: List<Text> = [
   "segment-0", "segment-1", "segment-01", "log.0", "log.1", "log",
 ]

@@ -273,3 +273,24 @@ test "while a failed record is still in the log, the segment that it names is ke
 
   expect stuck_count > 0
 }
+
+test "wherever the power fails as an index is made, it's then finished" {
+  Disk.power_loss_after = each(0..25)
+  { _ = Index.open("index") } catch _ {}
+  Disk.restart(each(0..10))
+  _ = Index.start()
+  expect found() == ["0", "kept"]
+}
+
+test "wherever the power fails later, the index opens beside another file" {
+  var index = Index.start()
+  io.save("index/thesis.txt", "mine")
+  Disk.power_loss_after = each(0..60)
+  {
+    for number in 1..=3 { index.advance_to(number) }
+  } catch _ {}
+
+  Disk.restart(each(0..3))
+  expect Index.open("index").catalog.files.has("kept")
+    and io.read_text("index/thesis.txt") == "mine"
+}

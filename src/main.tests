@@ -213,19 +213,58 @@ test "an index goes on working beside a file that's put there later" with scenar
   })
 }
 
-const names_like_ours: List<Text> = [
-  "segment-0", "segment-1", "segment-01", "log.0", "log.1", "log",
+const own_names: List<Text> = [
+  "segment-0", "segment-1", "segment-01", "log.0", "log.1", "log.torn", "log", ".hidden", "a/b",
 ]
 
-test "no file that was in a folder before its index is changed" (has_name: [Bool; 6])
-    with scenarios {
+const own_texts: List<Text> = ["my own\n", "", "\n2027 1 \n", "\n0 \n", "\n-----\nmy own\n"]
+
+fn expect_left_alone(files: Map<Text, Text>) {
   with_mail(() => {
-    names = List.filled_by(6, at => at).filter(at => has_name[at]).map(at => names_like_ours[at])
-    for name in names { write_file("shared/{name}", "my own\n") }
-    for _ in 0..2 { _ = run_command("update --index shared mail") }
-    for name in names {
-      expect (name, read_file("shared/{name}")) == (name, some("my own\n"))
+    for name, text in files { write_file("docs/{name}", text) }
+
+    // Empty log files, with nothing beside them, are how an index begins.
+    if files.all((name, text) => name is "log.0" | "log.1" and text.is_empty()) {
+      expect run_command("--index docs update mail").exit_code == 0
+      return
     }
+
+    expect_refusal("--index docs update mail", "docs {is_occupied}")
+    expect_refusal("--index docs watch mail", "docs {is_occupied}")
+    expect_refusal("--index docs search plans", "there's no index in docs yet")
+  })
+}
+
+test "a folder with any files of the user's is refused, and left as it was" (picks: List<(u8, u8)>)
+    with scenarios {
+  expect_left_alone(Map.of(picks, ((name, text)) => {
+    (copy own_names[Int(name) % own_names.size], copy own_texts[Int(text) % own_texts.size])
+  }))
+}
+
+test "the user's own logs aren't taken for the index's" with scenarios {
+  var files = Map<Text, Text>()
+  for name in ["log.0", "log.1"] {
+    if own_texts.get(each(0..=own_texts.size)) is some(text) { files[name] = text }
+  }
+
+  if each(false, true) { files["segment-1"] = "a film" }
+  expect_left_alone(files)
+}
+
+test "a damaged index's folder is only to be removed if it holds nothing else" with scenarios {
+  with_mail(() => {
+    _ = run_command("update --index i mail")
+    write_file(each("i/segment-0", "i/log.0"), "junk")
+    command = "--index i {each("update mail", "search plans")}"
+    expect run_command(command) == damaged
+    write_file(
+      "i/{each("thesis.txt", ".hidden", "segment-01", "segment-7/notes", "log.2")}",
+      "mine",
+    )
+    expect run_command(command) == refusal(
+      "the index in i is damaged, and is among other files, so give --index an empty folder"
+    )
   })
 }
 

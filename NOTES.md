@@ -21,9 +21,6 @@
   Counting them would count some real quotes.
 - **Should text that a reader doesn't see be counted?** HTML that a style hides is, and the body of a
   multipart whose boundary never appears isn't.
-- **Should `--index` have to be a folder of its own?** It's only refused as the rule below says. An
-  index in a watched cur or new is indexed as mail, without end. And a stranger's log.0 or log.1 is
-  left alone but reported as a damaged index, with the advice to remove it.
 
 ## Rules that must always hold
 1. A search finds the person who said something: no word of a quote that the rules below recognize,
@@ -41,6 +38,8 @@
 10. However large one file is, it can't make an update take 1 GB of memory, or keep other mail from
     being found.
 11. No index file is ever written directly in a folder called cur or new.
+12. Making an index changes no file of mine, and no error advises removing a folder that holds
+    anything but an index's files.
 
 ## Other rules
 - A word is a run of letters and digits, so "Ann's" and "e-mail" are two words each. In Chinese,
@@ -88,8 +87,11 @@
 - A folder that can't be read is logged, and keeps the messages that it had in the index.
 - A file is read again when its size, time or inode changes, or if it was indexed under other rules.
   If it then can't be read, it leaves the index.
-- A new index isn't made in a folder that has a file named like a segment, such as segment-1. Once
-  there's an index, it removes any such file that it doesn't use.
+- An index is known by what's in its log.0 or log.1, and not by their names. One that has lost both
+  is refused, like any other folder that isn't empty. One whose making was cut short before the log's
+  first line is only finished if nothing else is in its folder.
+- Once there's an index, it removes any file that's named like a segment, such as segment-1, and that
+  it doesn't use.
 - A control character in a path is printed as `?`.
 - A removed message's words stay in the index's files, unseen, until its segment is next merged.
 - `watch` waits 0.1 s for a burst of changes to settle. It tries again after a minute if the disk is

@@ -6,12 +6,11 @@ import io
 import server/wal
 import ./catalog { Catalog, Change, Files }
 import ./draft { Draft }
-import ./location
+import ./location { log_name }
 import ./manifest { Manifest, NewSegment, Place, SegmentNumber, Update }
 import ./merging { FanIn }
 import ./segment
 
-pub const log_name = "log"
 const owner_only = 0x180           // the mode 600, since mail can be read back from a segment
 const checkpoint_bytes = 64 << 10  // Every search replays the log, so it's kept short.
 
@@ -21,7 +20,7 @@ pub data Busy {}
 // The folder is a maildir's cur or new.
 pub data AmongMail {}
 
-// The folder has no index, but has files that one would take for its own.
+// The folder has no index, and isn't empty.
 pub data Occupied {}
 
 // Only one process at a time can have an index open for changes.
@@ -37,13 +36,13 @@ pub unique type Index {
 }
   claim @next_number >= @catalog.manifest.next_number
 
-// Creates the index if there's none.
+// Creates the index if the folder is missing or empty.
 pub fn Index.open(path: Path) -> Index {
   if location.is_for_mail(path) { fail AmongMail {} }
   io.make_private_folders(path)
   folder = io.Folder.open_to_edit(path)
   lock = folder.lock(0s) catch io.Error { reason: :busy, .. } { fail Busy {} }
-  if is_occupied(folder.list_names()) { fail Occupied {} }
+  if location.holding(path) is :other_files { fail Occupied {} }
   var manifest = Manifest()
   var log = wal.open_blocking(path, log_name, record => manifest.replay(record))
   log.set_checkpoint_size(checkpoint_bytes)
@@ -52,12 +51,6 @@ pub fn Index.open(path: Path) -> Index {
   var index = Index { path, folder, lock, log, catalog, next_number }
   index.remove_unused_files()
   index
-}
-
-// The log is made before any segment, so without it these names are someone else's.
-fn is_occupied(names: [Text]) -> Bool {
-  names.any(name => segment.number_of(name) is not none)
-    and not names.any(name => name == "{log_name}.0" or name == "{log_name}.1")
 }
 
 // Removes the messages at the `gone` paths, and adds the draft's, each in place of any earlier one

@@ -10,6 +10,7 @@ import system
 import time
 import ./index { AmongMail, Busy, Index, Occupied }
 import ./indexer
+import ./location
 import ./maildirs { Root, Survey }
 import ./postings { Damaged }
 import ./query
@@ -91,19 +92,31 @@ fn run(folder: Path, command: Command) -> u8 {
   }
 }
 
+fn no_index(folder: Path) -> LogLine { "mailsearch: there's no index in {folder} yet" }
+
+// Removing the folder is only advised if it's known to hold nothing but the index.
+fn explain_damage(folder: Path) -> LogLine {
+  damaged: LogLine = "mailsearch: the index in {folder} is damaged"
+  holding = location.holding(folder) catch _ { return damaged }
+  match holding {
+    :index => "{damaged}; remove it, and it will be rebuilt"
+    :index_and_more => "{damaged}, and is among other files, so give --index an empty folder"
+    :nothing | :other_files => no_index(folder)
+  }
+}
+
 fn main() -> u8 {
   options = cli.read<Options>("mailsearch") catch e { return cli.report(e) }
   folder = index_folder(options.index) catch e { return io.report(2, "mailsearch: {e}") }
   run(folder, options.command) catch failure {
     io.report(2, match failure {
       query.Mistake(mistake) => "mailsearch: {mistake.message}"
-      Damaged(_) | error.Error { cause: :damaged, .. } =>
-        "mailsearch: the index in {folder} is damaged; remove it, and it will be rebuilt"
-      error.Error { cause: :missing, .. } => "mailsearch: there's no index in {folder} yet"
+      Damaged(_) | error.Error { cause: :damaged, .. } => explain_damage(folder)
+      error.Error { cause: :missing, .. } => no_index(folder)
       Busy(_) => "mailsearch: another mailsearch is updating {folder}"
       AmongMail(_) => "mailsearch: {folder} is a folder called cur or new, where mail belongs, so give --index another"
       Occupied(_) =>
-        "mailsearch: {folder} has segment files but no log, so give --index an empty folder"
+        "mailsearch: {folder} has no index and isn't empty, so give --index an empty folder"
       error.Error(e) => "mailsearch: {e.detail()}"
       io.Error(e) => "mailsearch: {e}"
     })

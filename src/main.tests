@@ -188,7 +188,7 @@ test "a file of the user's isn't taken for a segment that a crash left behind" w
     write_file("videos/segment-1", "a film")
     result = run_command("update --index videos mail")
     expect read_file("videos/segment-1") == "a film"
-    expect result == refusal("videos has segment files but no log, so give --index an empty folder")
+    expect result == refusal("videos {is_occupied}")
   })
 }
 
@@ -231,7 +231,11 @@ fn expect_left_alone(files: Map<Text, Text>) {
 
     expect_refusal("--index docs update mail", "docs {is_occupied}")
     expect_refusal("--index docs watch mail", "docs {is_occupied}")
-    expect_refusal("--index docs search plans", "there's no index in docs yet")
+    if files.get("log.0") == "" and files.get("log.1") == "" {
+      expect run_command("--index docs search plans") == CommandResult { exit_code: 1 }
+    } else {
+      expect_refusal("--index docs search plans", "there's no index in docs yet")
+    }
   })
 }
 

@@ -8,6 +8,7 @@ import server/wal
 import ./draft { Draft }
 import ./index { Index }
 import ./indexer { Skipped }
+import ./location
 import ./mail { Mail }
 import ./maildirs { Root, Survey }
 import ./query
@@ -173,7 +174,7 @@ fn saved_data() -> List<List<u8>> {
     none
   })
 
-  wal.read("index", index.log_name, record => {
+  wal.read("index", location.log_name, record => {
     saved.push(record)
     true
   })

@@ -2,7 +2,7 @@
 import io
 import tasks
 import server/wal
-import ./index
+import ./location
 import ./manifest { Contents, Manifest }
 import ./matching
 import ./postings { Damaged, Slot }
@@ -164,7 +164,7 @@ fn open_all(folder: Path, manifest: Manifest) -> List<Source>? {
 fn read_manifest(folder: Path) -> Manifest {
   loop {
     var manifest = Manifest()
-    wal.read(folder, index.log_name, record => manifest.replay(record)) catch e {
+    wal.read(folder, location.log_name, record => manifest.replay(record)) catch e {
       // A checkpoint has replaced the log that was being read.
       if e.cause is :busy and tasks.sleep(retry_delay) is :woke { continue }
       fail e

@@ -92,3 +92,9 @@ fn source_of(contents: [Content], by_style: Bool) -> Text {
 test "a style makes the same lines as the element that it stands for" (contents: List<Content>) {
   expect to_plain(source_of(contents, true)) == to_plain(source_of(contents, false))
 }
+
+test "what's inside a frame isn't counted" {
+  source = `<p>freight</p><iframe><a href="x">frames</a></iframe>`
+    + "<noframes><blockquote>overdue</blockquote></noframes><p>budget</p>"
+  expect counted(source) == "freight budget"
+}

@@ -98,3 +98,17 @@ test "what's inside a frame isn't counted" {
     + "<noframes><blockquote>overdue</blockquote></noframes><p>budget</p>"
   expect counted(source) == "freight budget"
 }
+
+// Every element whose contents HTML doesn't read as markup, apart from those that show them as
+// they're written: textarea, xmp and plaintext.
+const unshown_elements: List<Text> = ["script", "style", "title", "iframe", "noframes", "noembed"]
+
+test "nothing inside an element that isn't shown is counted, or changes what follows" (
+  pieces: List<Piece>,
+) {
+  inside = pieces.map(piece => piece.source).join("") + "<blockquote class=open>"
+  for name in unshown_elements {
+    expect (name, counted("before <{name.upper_ascii()} id=a>{inside}</{name}> after"))
+      == (name, "before after")
+  }
+}

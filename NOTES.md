@@ -64,6 +64,7 @@
 - It's also quoted to its end from an "On … wrote:" line with a mail address in it, if a word of that
   part is counted above it, and no line below it is marked. "@ann" and "Ann @ home" aren't addresses.
 - In HTML, every `<blockquote>` is a quote, and so is Yahoo's `<div class="yahoo_quoted">`.
+- Nothing inside `<iframe>`, `<noframes>` or `<noembed>` is counted.
 - An element's own `style` can make it a block, or keep its line breaks. Style sheets are ignored, and
   text that a style hides is counted.
 - An HTML part and a plain one that isn't its alternative, such as a list's footer, are both indexed.

@@ -25,7 +25,7 @@ fn is_quote(tag: html.Tag) -> Bool {
 }
 
 fn is_unseen(tag: html.Tag) -> Bool {
-  tag.name is "script" | "style" | "title" | "template"
+  tag.name is "script" | "style" | "title" | "template" | "iframe" | "noframes" | "noembed"
     and not (tag.foreign and tag.is_self_closing)
 }
 

@@ -275,3 +275,8 @@ test "the quote rules see a text as if it ended at the cut" {
   file = "\nmine\nOn Monday, Ann wrote:\n> theirs\nagain"
   for limit in 26..40 { expect counted_within(file, limit) == ("mine", true) }
 }
+
+test "HTML is decoded from ISO-2022-JP that only its <meta> names" {
+  expect counted_html("<meta charset=\"iso-2022-jp\">\u{1b}$BEl5~$NM=;;\u{1b}(B")
+    == "東 京 の 予 算"
+}

@@ -1,3 +1,4 @@
+import codec
 import time
 import ./samples
 
@@ -279,4 +280,44 @@ test "the quote rules see a text as if it ended at the cut" {
 test "HTML is decoded from ISO-2022-JP that only its <meta> names" {
   expect counted_html("<meta charset=\"iso-2022-jp\">\u{1b}$BEl5~$NM=;;\u{1b}(B")
     == "東 京 の 予 算"
+}
+
+table Charset | label: Str    | hex: Str               | text: Str {
+  utf_8       | "utf-8"       | "e69db1e4baac"         | "東京"
+  shift_jis   | "Shift_JIS"   | "938c8b9e"             | "東京"
+  euc_jp      | "euc-jp"      | "c5ecb5fe"             | "東京"
+  iso_2022_jp | "ISO-2022-JP" | "1b2442456c357e1b2842" | "東京"
+  euc_kr      | "euc-kr"      | "bcadbfef"             | "서울"
+  big5        | "big5"        | "aa46a8ca"             | "東京"
+  koi8_r      | "koi8-r"      | "cdc9d2"               | "мир"
+}
+
+fn Charset.page(self, parameter: Str, meta_label: Str, is_base64: Bool) -> List<u8> {
+  meta = each(
+    "<meta charset={meta_label}>",
+    "<meta http-equiv=Content-Type content='text/html; charset={meta_label}'>",
+  )
+  body = concat([meta, codec.from_hex(@hex) else panic("it's hex")])
+  header = "Content-Type: text/html{parameter}\n"
+  if is_base64 {
+    concat([header, "Content-Transfer-Encoding: base64\n\n", codec.base64(body)])
+  } else {
+    concat([header, "\n", body])
+  }
+}
+
+test "HTML is read in the charset that its header names, or else its <meta>" {
+  charset = each(Charset.all)
+  (parameter, meta_label) = each<(Text, Text)>(
+    ("", charset.label),
+    ("; charset=unknown-8bit", charset.label),
+    ("; charset={charset.label}", "iso-8859-1"),
+    ("; charset={charset.label}", "iso-2022-jp"),
+  )
+  expect decode(charset.page(parameter, meta_label, each(false, true))).words
+    == words.split(charset.text)
+}
+
+test "HTML that's in UTF-8 is read as that, whatever its <meta> says" {
+  expect counted_html("<meta charset={each(Charset.all).label}>東京 \u{1b} café") == "東 京 cafe"
 }

@@ -65,6 +65,8 @@
   part is counted above it, and no line below it is marked. "@ann" and "Ann @ home" aren't addresses.
 - In HTML, every `<blockquote>` is a quote, and so is Yahoo's `<div class="yahoo_quoted">`.
 - Nothing inside `<iframe>`, `<noframes>` or `<noembed>` is counted.
+- HTML whose header names no charset is read as UTF-8 if it's that and not just ASCII, and otherwise
+  in the charset that its `<meta>` names.
 - An element's own `style` can make it a block, or keep its line breaks. Style sheets are ignored, and
   text that a style hides is counted.
 - An HTML part and a plain one that isn't its alternative, such as a list's footer, are both indexed.

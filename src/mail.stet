@@ -114,10 +114,13 @@ fn is_blank_plain(part: mime.Part, edit problems: List<Text>) -> Bool {
 }
 
 fn text_of(part: mime.Part, edit problems: List<Text>) -> Text {
-  part.text_strict() catch e {
+  text = part.text_strict() catch e {
     _ = problems.push_unique("{e}")
-    part.text_lossy()
+    return part.text_lossy()
   }
+
+  // ISO-2022-JP is ASCII with escapes, so it passes for UTF-8. Only `text_lossy` looks at <meta>.
+  if text.has('\u{1b}') and text.is_ascii() { part.text_lossy() } else { text }
 }
 
 // It may leave out what comes after the first character that doesn't fit in `room`.

@@ -10,14 +10,14 @@ import ./samples
 table recorded_answers(version: Int) -> Str {
   2    => "793e9bb0cd8e58ae"
   3    => "edc5080b8325313a"
-  4    => "1563477b03811010"
+  4    => "8b31cd4d8cb8cce8"
   else => "this version has no row yet"
 }
 
 // No sample can show a rule that's yet to be written, so any edit to the rules' code fails a test.
 // If it gives some file a different answer, raise `rules_version`, and add such a file below. In
 // either case, then put the new digest here.
-const recorded_code = "f46bc4e55d3ada99"
+const recorded_code = "edaeefe6a5325a15"
 
 const mail_code: [u8] = embed "mail.stet"
 const html_text_code: [u8] = embed "html_text.stet"
@@ -56,6 +56,7 @@ const headers: List<Text> = [
   "Content-Type: text/plain; charset=utf-8\nContent-Transfer-Encoding: quoted-printable",
   "Content-Type: text/plain; charset=unknown\nContent-Transfer-Encoding: base64",
   "Content-Type: text/html; charset=utf-8",
+  "Content-Type: text/html",
   "Content-Type: multipart/alternative; boundary=edge",
   "Content-Type: multipart/mixed; boundary=edge",
 ]
@@ -92,6 +93,7 @@ const bodies: List<Text> = [
   "<title>T</title><p>fr<b>eight</b><td>caf&eacute;<blockquote>theirs</blockquote><pre>a\n> b</pre>",
   `Yes<div class="yahoo_quoted">theirs</div><div class="gmail_quote">mine</div><img alt="alt">`,
   "a<iframe><b>b</b></iframe> c<noframes>d</noframes> e<noembed>f</noembed>",
+  "<meta charset=iso-2022-jp>\u{1b}$BEl5~\u{1b}(B",
   "bWluZQ0+IHRoZWlycwo=",
   "<p style='white-space: pre-wrap'>a\n> b</p>c<a style='display: block'>d</a>e",
   parts.replace("\nplain\n", "\n\u{200e}\n"),

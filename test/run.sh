@@ -35,3 +35,11 @@ finds '' freight
 # A folder that's no longer named leaves the index.
 "$PROGRAM" update mail
 finds '' invoice
+
+# A relative XDG_DATA_HOME counts as unset, so the index doesn't depend on the working folder.
+rm -r home/.local
+export XDG_DATA_HOME=rel
+"$PROGRAM" update work
+test -d home/.local/share/mailsearch
+test ! -e rel
+(cd mail && finds "$odd_name" invoice && rm out)

@@ -63,6 +63,18 @@ test "a sender or a file's name can't forge a line of output" with scenarios {
   })
 }
 
+test "XDG_DATA_HOME is used exactly if it's an absolute path" with scenarios {
+  data_home = each("/here/data", "/here/data/", "data", "./data", "../here/data", ".", "~/data", "")
+  settings: [Str] = ["HOME=/here/home", "XDG_DATA_HOME={data_home}"]
+  scenarios.run(main, autostart: false, settings, files: [("mail/cur/1", budget)], () => {
+    expect run_command("update mail").exit_code == 0
+    expected = if data_home.starts_with("/") { "data" } else { "home/.local/share" }
+    segments = whole_disk().map(((name, _)) => copy name).filter(name => name.contains("segment"))
+    expect segments == ["{expected}/mailsearch/segment-0"]
+    expect run_command("search freight").stdout == budget_line
+  })
+}
+
 test "a mistyped folder is refused, and doesn't empty the index" with scenarios {
   with_index(() => {
     expect run_command("update mial") == refusal(`"mial": no such file or folder`)

@@ -45,9 +45,15 @@ Search is cli.Cli { limit as "-n --limit N" }
 
 fn index_folder(named: cli.File?) -> Path {
   named?.path()
-    else settings.path("XDG_DATA_HOME/mailsearch")
+    else in_data_home()
     else settings.path("HOME/.local/share/mailsearch")
     else fail settings.invalid("HOME", "it isn't set, so give --index")
+}
+
+// The XDG rules say to ignore a relative path.
+fn in_data_home() -> Path? {
+  data_home = try settings.text("XDG_DATA_HOME")
+  if data_home.starts_with("/") { settings.path("XDG_DATA_HOME/mailsearch") } else { none }
 }
 
 // A signal simply ends the program, since the index has to survive that at any moment anyway.

@@ -346,6 +346,16 @@ test "whatever fails, an update leaves out only what it says that it skipped" wi
   })
 }
 
+test "a message that can't be decoded is reported, and doesn't stop the rest" with scenarios {
+  with_mail(() => {
+    result = simulate(replay: "task_panic(Fs.read, 1)", () => run_command("update mail"))
+    expect result.exit_code == 1
+    expect result.stderr.contains(`couldn't be decoded path="/here/mail/cur/1"`)
+    expect paths_found("plans") == ["new/2"]
+    expect run_command("update mail").exit_code == 0 and paths_found("plans") == ["cur/1", "new/2"]
+  })
+}
+
 test "two commands at once act as if one ran after the other" with scenarios {
   with_index(() => {
     change_the_mail()

@@ -105,6 +105,12 @@ def check_beside_other_mail(pieces, **options):
     return log
 
 
+def check_skipped(pieces, memory):
+    log = check_beside_other_mail(pieces, exit_code=1, memory=memory)
+    assert any(line.startswith("error: skipped") and "cur/large" in line for line in log), log
+    start_again()
+
+
 # Each stage of decoding makes something for every line, tag, word or character that it's given.
 FLOWED = SENT + b"Content-Type: text/plain; format=flowed; delsp=yes\n\n"
 WIDE = b"\x80" * 60 + b"\r\n"  # In Windows-1252, which takes three times the room in UTF-8.
@@ -126,10 +132,9 @@ for head, make in [
 # The libraries make a list of a tag's attributes, and of a part's uuencoded files. One that's made
 # to be endless has to be given up, though the machine has room for it.
 for head, piece in [(HTML + b"<a", b" a"), (SENT + b"\n", b"a\nbegin 644 a\n#86)C\n`\nend\n")]:
-    log = check_beside_other_mail([head, repeated(piece)], exit_code=1, memory="8G")
-    assert any(line.startswith("error: skipped") and "cur/large" in line for line in log), log
-    start_again()
+    check_skipped([head, repeated(piece)], memory="8G")
 
-# Even reading a file may take more memory than there is.
-check_beside_other_mail([SENT, repeated(b"\n")], exit_code=1, memory="40M")
-start_again()
+# There may be too little memory to decode a file, or even to read it.
+numbers = b"".join(b"%x\n" % number for number in range(600_000))
+for body in [numbers, repeated(b"\n")]:
+    check_skipped([SENT, b"\n", body], memory="40M")

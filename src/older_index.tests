@@ -114,6 +114,25 @@ test "the watcher brings the first version's index up to date as it starts" {
   )
 }
 
+test "an index that counted frames, and missed a charset, catches up in one update" {
+  html = "Content-Type: text/html\n\n"
+  Fs.write_file("mail/cur/1", "{html}<p>freight</p><iframe><a href=x></iframe><p>budget</p>")
+  Fs.write_file("mail/cur/2", "{html}<meta charset=iso-2022-jp>\u{1b}$BEl5~\u{1b}(B")
+  {
+    var gathered = Draft()
+    for name, file in survey().present {
+      counted = Mail { date: none, sender: "", words: ["href"], problems: [] }
+      gathered.add(draft.prepare(name, Stamp { ..file.stamp, rules_version: 3 }, counted))
+    }
+
+    var index = Index.open("index")
+    index.update(gathered, [])
+  }
+
+  expect update() == Skipped {} and found("href").is_empty()
+  expect found("freight budget") == ["cur/1"] and found("東京") == ["cur/2"]
+}
+
 type Word = red | green | blue
 type Words = List<Word> where it.size <= 4
 

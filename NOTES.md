@@ -2,25 +2,9 @@
 
 ## Open questions about the spec
 - **May a file that's built to exhaust memory be skipped?** Within both limits on size, one tag with
-  millions of attributes, 64 MiB of headers or a flood of uuencoded files can still take gigabytes in
-  the libraries that decode mail. "Skip nothing" and rule 10 then clash, and rule 10 wins: a file that
-  needs over 600 MiB counts as one that can't be decoded.
-- **Does "another `update` writes nothing" cover the log's own upkeep?** An update with nothing to do
-  reads no mail, and writes no segment and no record. But opening the log rewrites its end mark, and
-  may trim or copy it. That's how it recovers from a crash, so it stays, for the sake of rule 6.
-- **Should more unmarked quotes be left out?** Gmail's forwards, headings in other languages, a quote
-  with no word of the author's above it, and one that goes on in another part, as after a picture,
-  are all counted. Each new rule could also lose some author's own text, so none was added.
-- **Should an answer below an unmarked quote be found?** It's lost with the quote. The alternative is
-  to count the quote too.
-- **Which mistake is worse around a wrapped "On … wrote:" line?** One that's wrapped after "a.m." is
-  counted. But "On 5 May we ship" is left out, with the line after it, if "Ann wrote:" and a quote
-  come directly below. Loosening or tightening the rule mends one and worsens the other.
-- **Is everything that's marked like a quote one?** The author's ">From here" (an mbox escape),
-  ">5% over", and text that's indented by a `<blockquote>` or follows an unclosed one are left out.
-  Counting them would count some real quotes.
-- **Should text that a reader doesn't see be counted?** HTML that a style hides is, and the body of a
-  multipart whose boundary never appears isn't.
+  millions of attributes, 64 MiB of headers or a flood of uuencoded files can still take too much in
+  the libraries that decode mail. "Skip nothing" and rule 10 then clash, and rule 10 wins: a file
+  that needs over 600 MiB counts as one that can't be decoded.
 
 ## Rules that must always hold
 1. A search finds the person who said something: no word of a quote that the rules below recognize,
@@ -54,7 +38,8 @@
   `@` or a time of day (a digit, a colon and a digit) in it. "On Monday the auditor wrote:" before
   the author's own text is counted.
 - An "On … wrote:" line may be wrapped over three lines, if the first has a digit and doesn't end a
-  sentence. Only the English wording is known.
+  sentence. Only the English wording is known. So one that's wrapped after "a.m." is counted, and
+  "On 5 May we ship" is left out, with the line after it, if "Ann wrote:" and a quote come next.
 - A "-----Original Message-----" line is left out. It quotes the rest of its part, unless the next
   thing below it is a marked line, passing over blank lines and one "On … wrote:" line.
 - A part is quoted to its end from a "From:" line that's directly above a "Sent:" line.
@@ -63,6 +48,11 @@
   asterisks before these names are ignored.
 - It's also quoted to its end from an "On … wrote:" line with a mail address in it, if a word of that
   part is counted above it, and no line below it is marked. "@ann" and "Ann @ home" aren't addresses.
+- An answer below or inside an unmarked quote is lost with it.
+- Other unmarked quotes are counted: Gmail's forwards, headings in other languages, a quote with no
+  word of the author's above it, and one that goes on in another part, as after a picture.
+- Everything that's marked like a quote is one, even the author's ">From here" (an mbox escape),
+  ">5% over", and text that's indented by a `<blockquote>` or follows an unclosed one.
 - In HTML, every `<blockquote>` is a quote, and so is Yahoo's `<div class="yahoo_quoted">`.
 - Nothing inside `<iframe>`, `<noframes>` or `<noembed>` is counted.
 - HTML whose header names no charset is read as UTF-8 if it's that and not just ASCII, and otherwise
@@ -71,6 +61,8 @@
   text that a style hides is counted.
 - An HTML part and a plain one that isn't its alternative, such as a list's footer, are both indexed.
 - A blank plain part counts as none. Attachments and attached messages aren't indexed.
+- The body of a multipart whose boundary never appears isn't counted, and the message is logged.
+- U+2028 isn't a line break.
 - Flowed text with delsp=yes has its wrapped lines joined first. Other flowed text is read as it is.
 - A malformed message is logged, and indexed as far as it can be read. A date with no known zone is
   taken as UTC.
@@ -83,18 +75,25 @@
   first side has the second within the distance.
 - A message is a regular file, not named with a leading dot, directly in a folder called cur or new.
   Links below the named folders aren't followed. Flags in a file's name, such as T, are ignored.
-- A file that's cut at 64 MiB in the middle of a UTF-8 character loses that character. It may also be
-  logged as malformed, as it would be if it ended there.
+- A file that's cut at 64 MiB in the middle of a UTF-8 character loses that character. It may also
+  be logged as malformed, as it would be if it ended there.
+- A word is split by the cut at 4 MiB if an accent or an invisible character comes directly after
+  it.
 - A body's text is measured in UTF-8, with its quotes and spaces, and one byte for each line break.
-  An HTML quote's lines each take one more, as a plain one's `>` would. The subject isn't part of it.
+  An HTML quote's lines each take one more, as a plain one's `>` would. The subject isn't part of
+  it.
 - A folder that can't be read is logged, and keeps the messages that it had in the index.
 - A file is read again when its size, time or inode changes, or if it was indexed under other rules.
   If it then can't be read, it leaves the index.
+- An update with nothing to do reads no mail, and writes no segment and no record. The log's own
+  upkeep is allowed: opening it rewrites its end mark, and may trim or copy it.
 - An index is known by what's in its log.0 or log.1, and not by their names. One that has lost both
-  is refused, like any other folder that isn't empty. One whose making was cut short before the log's
-  first line is only finished if nothing else is in its folder.
-- Once there's an index, it removes any file that's named like a segment, such as segment-1, and that
-  it doesn't use.
+  is refused, like any other folder that isn't empty. One whose making was cut short before the
+  log's first line is only finished if nothing else is in its folder. So a log.0 and a log.1 that
+  are alone, and hold no more than that would leave (nothing, a line break or a few zeros), are
+  taken for its own.
+- Once there's an index, it removes any file that's named like a segment, such as segment-1, and
+  that it doesn't use.
 - A control character in a path is printed as `?`.
 - A removed message's words stay in the index's files, unseen, until its segment is next merged.
 - `watch` waits 0.1 s for a burst of changes to settle. It tries again after a minute if the disk is

@@ -211,7 +211,7 @@ fn read_file(file: MailFile) -> Reading {
     }
   }
 
-  claim before mail.decode(given) { given.size <= 64 << 20 }
+  claim before mail.decode(given, text_limit) { given.size <= 64 << 20 and text_limit == 4 << 20 }
 
   // Anyone can send mail. A message that hit a bug would otherwise stop every later run too.
   tasks.isolated(limits: tasks.Limits { memory: memory_per_file }, () => {

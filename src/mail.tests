@@ -319,5 +319,6 @@ test "HTML is read in the charset that its header names, or else its <meta>" {
 }
 
 test "HTML that's in UTF-8 is read as that, whatever its <meta> says" {
-  expect counted_html("<meta charset={each(Charset.all).label}>東京 \u{1b} café") == "東 京 cafe"
+  label = each(Charset.all).label
+  expect counted_html("<meta charset={label}>東京 \u{1b} café") == "東 京 cafe"
 }

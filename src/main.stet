@@ -120,7 +120,8 @@ fn main() -> u8 {
       Damaged(_) | error.Error { cause: :damaged, .. } => explain_damage(folder)
       error.Error { cause: :missing, .. } => no_index(folder)
       Busy(_) => "mailsearch: another mailsearch is updating {folder}"
-      AmongMail(_) => "mailsearch: {folder} is a folder called cur or new, where mail belongs, so give --index another"
+      AmongMail(_) =>
+        "mailsearch: {folder} is a cur or new folder, which is for mail, so give --index another"
       Occupied(_) =>
         "mailsearch: {folder} has no index and isn't empty, so give --index an empty folder"
       error.Error(e) => "mailsearch: {e.detail()}"

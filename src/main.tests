@@ -150,7 +150,7 @@ fn expect_refusal(command: Str, message: Str) {
   expect whole_disk() == before
 }
 
-const is_for_mail = "is a folder called cur or new, where mail belongs, so give --index another"
+const is_for_mail = "is a cur or new folder, which is for mail, so give --index another"
 
 test "the index isn't put among the mail" with scenarios {
   with_mail(() => {

@@ -25,7 +25,7 @@ def start_again():
 
 
 def update(exit_code=0, memory="1G"):
-    """Returns the log. Work that doesn't fit in `memory` is stopped, which changes the exit code."""
+    """Returns the log. A file that doesn't fit in `memory` is skipped, so the exit code is 1."""
     result = subprocess.run(
         [PROGRAM, "update", "--index", "index", "Mail"],
         env={**os.environ, "STET_MEMORY": memory},
@@ -69,17 +69,17 @@ write(
     base64.encodebytes(bytes(150_000_000)),
     b"--edge--\n",
 )
-picture = base64.b64encode(random.randbytes(10_000_000))
-write("cur/picture", HTML, b'<img src="data:image/png;base64,', picture, b'"><p>invoice overdue</p>')
+picture = b'<img src="data:image/png;base64,%s">' % base64.b64encode(random.randbytes(10_000_000))
+write("cur/picture", HTML, picture, b"<p>invoice overdue</p>")
 assert limited(update()) == ["cur/pdf"]
 assert found("freight budget") == ["cur/pdf"] and found("invoice overdue") == ["cur/picture"]
 start_again()
 
 # A long text, with the cut at each place in a line.
 names = [f"cur/{shift}" for shift in range(7)]
+filler = b"filler\n" * (MIB // 7)
 for shift, name in enumerate(names):
-    filler = b"filler\n" * (MIB // 7)
-    write(name, SENT, b"\nalpha", b"." * shift, b"\n", filler * 3, b"beta\n", filler * 2, b"gamma\n")
+    write(name, SENT, b"\nalpha%s\n" % (b"." * shift), filler * 3, b"beta\n", filler * 2, b"gamma")
 assert limited(update()) == names
 assert found("alpha") == found("beta") == found("plans") == names
 for word in ["gamma", "f", "fi", "fil", "fill", "fille"]:

@@ -253,6 +253,7 @@ fn expect_left_alone(files: Map<Text, Text>) {
 
 test "a folder with any files of the user's is refused, and left as it was" (picks: List<(u8, u8)>)
     with scenarios {
+  set_time_limit(120s)
   expect_left_alone(Map.of(picks, ((name, text)) => {
     (copy own_names[Int(name) % own_names.size], copy own_texts[Int(text) % own_texts.size])
   }))

@@ -1,10 +1,7 @@
 # Notes
 
 ## Open questions about the spec
-- **May a file that's built to exhaust memory be skipped?** Within both limits on size, one tag with
-  millions of attributes, 64 MiB of headers or a flood of uuencoded files can still take too much in
-  the libraries that decode mail. "Skip nothing" and rule 10 then clash, and rule 10 wins: a file
-  that needs over 600 MiB counts as one that can't be decoded.
+None.
 
 ## Rules that must always hold
 1. A search finds the person who said something: no word of a quote that the rules below recognize,
@@ -17,13 +14,18 @@
 6. A crash in the middle of an update loses nothing that was applied, and leaves an index that works.
 7. My mail is only ever read.
 8. What the author wrote is found, unless one of the quote rules leaves its line out, or it's past
-   the first 64 MiB of its file or the first 4 MiB of its body's text.
+   the first 64 MiB of its file or the first 4 MiB of its body's text, or rule 10 skips its file.
 9. An older index that has caught up answers as a fresh one does.
-10. However large one file is, it can't make an update take 1 GB of memory, or keep other mail from
-    being found.
+10. However large one file is, it can't make an update or `--show` take 1 GB of memory, or keep
+    other mail from being found. A file that's built to exhaust memory may be skipped.
 11. No index file is ever written directly in a folder called cur or new.
 12. Making an index changes no file of mine, and no error advises removing a folder that holds
     anything but an index's files.
+13. An excerpt shows only counted text of the very message on its line, never a word of a quote, and
+    its brackets mark a true match.
+14. Narrowing only takes lines away, and showing only adds fields: the lines that are left are in
+    the order that they have without these options.
+15. A search reads mail only for `--show`, and then only the files that it prints.
 
 ## Other rules
 - A word is a run of letters and digits, so "Ann's" and "e-mail" are two words each. In Chinese,
@@ -82,6 +84,7 @@
 - A body's text is measured in UTF-8, with its quotes and spaces, and one byte for each line break.
   An HTML quote's lines each take one more, as a plain one's `>` would. The subject isn't part of
   it.
+- A file that needs over 600 MiB of memory counts as one that can't be decoded.
 - A folder that can't be read is logged, and keeps the messages that it had in the index.
 - A file is read again when its size, time or inode changes, or if it was indexed under other rules.
   If it then can't be read, it leaves the index.
@@ -105,3 +108,17 @@
 - If a named folder's path comes to lead elsewhere, as when a link on the way is repointed, `watch`
   follows it within about 20 s. Other changes that Linux doesn't report, as on a network disk, are
   found at the next start.
+- `--from` takes its TEXT as one phrase, even if it has `NEAR/5` or quotation marks in it.
+- `--since` and `--until` go by the printed date, so one after the year 9999 counts as its last day.
+  If either is repeated, its last value is used.
+- `--in` follows the links on the way to FOLDER, and none below it. FOLDER needn't be readable, or
+  hold any indexed mail.
+- For `--show`, a file has changed if its size, time or inode has, or if it now gives another date,
+  sender or number of counted words. That number is ignored for a message that was indexed under
+  other rules, which is shown by today's. It no longer matches unless it matches the whole query.
+- In a subject or an excerpt, every kind of space or line break counts as one, even a no-break space,
+  a form feed or U+2028. Invisible characters are dropped, but for a zero-width space between two
+  others.
+- An excerpt's 60 and 120 characters are counted as they're printed, with any ` … `. The word that a
+  cut would split is a word by the usual rules, so a cut may leave "-mail" of "e-mail".
+- If two of a NEAR's pairs begin and end together, the excerpt shows the one in the query's order.

@@ -4,7 +4,6 @@
 import cli
 import error
 import io
-import printf
 import settings
 import system
 import time
@@ -12,6 +11,7 @@ import ./index { AmongMail, Busy, Index, Occupied }
 import ./indexer
 import ./location
 import ./maildirs { Root, Survey }
+import ./narrowing { Filter }
 import ./postings { Damaged }
 import ./query
 import ./search
@@ -33,7 +33,8 @@ type Command =
   | search(query: Arguments, Search)  // find a word, a "whole phrase", or invoice NEAR/5 overdue
 
 data Search {
-  limit: Limit?,  // print only the best N matches
+  limit: Limit?,        // print only the best N matches
+  senders: List<Text>,  // keep mail whose sender has these words, in this order
 }
 
 type Folders = List<cli.File> where it.size > 0
@@ -41,7 +42,7 @@ type Arguments = List<Text> where it.size > 0
 type Limit = Int where it >= 1
 
 Options is cli.Cli { index as "--index FOLDER", command as "COMMAND" }
-Search is cli.Cli { limit as "-n --limit N" }
+Search is cli.Cli { limit as "-n --limit N", senders as "--from TEXT" }
 
 fn index_folder(named: cli.File?) -> Path {
   named?.path()
@@ -72,9 +73,18 @@ fn update(folder: Path, folders: Folders) -> u8 {
   if skipped.count == 0 { 0 } else { 1 }
 }
 
+fn filter_for(options: Search) -> Filter {
+  Filter { senders: options.senders.map(text => narrowing.parse_sender(text)) }
+}
+
 // Returns 1 if nothing matches, as grep does.
 fn print_matches(folder: Path, arguments: Arguments, options: Search) -> u8 {
-  matches = search.run(folder, query.parse(arguments))
+  clauses = query.parse(arguments)
+  filter = filter_for(options)
+  var matches = search.run(folder, clauses)
+
+  // This comes after the ranking, since each match's score depends on the others.
+  matches.retain(message => filter.keeps(message))
   io.with_stdout(add => {
     for message in matches.first_items(options.limit else matches.size) { add(line_for(message)) }
   })
@@ -82,12 +92,11 @@ fn print_matches(folder: Path, arguments: Arguments, options: Search) -> u8 {
   if matches.is_empty() { 1 } else { 0 }
 }
 
-// A sender is whatever a stranger wrote, so it's kept from adding lines or driving the terminal.
 fn line_for(message: Message) -> List<u8> {
   path = system.raw_name_bytes(message.path)
     .map(byte => if byte < ' ' or byte == 0x7f { '?' } else { byte })
   date = if message.date is some(moment) { "{time.Timestamp.of(moment)}" } else { "-" }
-  concat([path, "\t{date}\t{printf.replace_control_chars(message.sender)}\n"])
+  concat([path, "\t{date}\t{message.printed_sender()}\n"])
 }
 
 fn run(folder: Path, command: Command) -> u8 {
@@ -117,6 +126,7 @@ fn main() -> u8 {
   run(folder, options.command) catch failure {
     io.report(2, match failure {
       query.Mistake(mistake) => "mailsearch: {mistake.message}"
+      narrowing.Mistake(mistake) => "mailsearch: {mistake.message}"
       Damaged(_) | error.Error { cause: :damaged, .. } => explain_damage(folder)
       error.Error { cause: :missing, .. } => no_index(folder)
       Busy(_) => "mailsearch: another mailsearch is updating {folder}"

@@ -368,3 +368,97 @@ test "two commands at once act as if one ran after the other" with scenarios {
     check_concurrent(first, second, reads: ["search plans"], busy: ["another mailsearch"])
   })
 }
+
+const from_ann = """
+  From: Ann Lee <ann@ex.org>
+  Date: Sun, 31 Mar 2024 23:30:00 -0200
+  Subject: Re: Freight budget
+
+  Agreed.
+
+  On Fri, 29 Mar 2024, Bob <bob@ex.org> wrote:
+  > Is the freight budget secret?
+
+  The FREIGHT
+    budget is $5,000 (+3%)!
+  """
+
+// Its body is "See you at the café."
+const from_joanna = """
+  From: Joanna <jo@ex.org>
+  Date: Sun, 31 Mar 2024 23:59:59 +0000
+  Subject: Freight budget
+  Content-Type: text/plain; charset=utf-8
+  Content-Transfer-Encoding: base64
+
+  U2VlIHlvdSBhdCB0aGUgY2Fmw6ku
+  """
+
+const from_zoe = """
+  From: Zoë Müller <zoe@corp.example>
+  Content-Type: text/html
+
+  <p>Budget first, <b>then</b> freight &amp; a freight budget.</p><blockquote>secret</blockquote>
+  """
+
+const line_a = "/here/Mail/.Work/cur/A\t2024-04-01T01:30:00Z\tAnn Lee <ann@ex.org>"
+const line_b = "/here/Mail/.Workshop/cur/B\t2024-03-31T23:59:59Z\tJoanna <jo@ex.org>"
+const line_c = "/here/Mail/cur/C\t-\tZoë Müller <zoe@corp.example>"
+
+fn with_three_senders(scene: fn()) {
+  files: [(Str, [u8])] = [
+    ("Mail/.Work/cur/A", from_ann),
+    ("Mail/.Workshop/cur/B", from_joanna),
+    ("Mail/cur/C", from_zoe),
+  ]
+
+  scenarios.run(main, autostart: false, settings: ["HOME=home"], files, () => {
+    expect run_command("update Mail").exit_code == 0
+    scene()
+  })
+}
+
+fn search_with(options: Str) -> CommandResult { run_command("search 'freight budget' {options}") }
+
+fn printing(lines: [Str]) -> CommandResult { CommandResult { stdout: "{lines.join("\n")}\n" } }
+
+const nothing_found = CommandResult { exit_code: 1 }
+
+test "--from keeps the messages whose sender has any of its phrases" with scenarios {
+  with_three_senders(() => {
+    expect search_with("") == printing([line_a, line_b, line_c])
+    expect search_with("--from ann") == printing([line_a])
+    expect search_with("--from 'zoe muller'") == printing([line_c])
+    expect search_with("--from @ex.org") == printing([line_a, line_b])
+    expect search_with("--from zoe --from joanna") == printing([line_b, line_c])
+    expect search_with("-n 1 --from zoe") == printing([line_c])
+    expect search_with("--from {each("bob", "'lee ex'", "'ann NEAR/1 lee'")}") == nothing_found
+    expect search_with("--from ann --from @")
+      == refusal("--from needs a word of the sender's name or address")
+    expect run_command("search ... --from ann") == refusal("the query has no words")
+  })
+}
+
+test "--from goes by the sender as it's printed" with scenarios {
+  with_mail(() => {
+    write_file("mail/new/3", "From: Jo\u{200e}anna <e@f>\n\nodd")
+    _ = run_command("update mail")
+    expect run_command("search odd --from anna")
+      == printing(["/here/mail/new/3\t-\tJo\u{fffd}anna <e@f>"])
+    expect run_command("search odd --from joanna") == nothing_found
+  })
+}
+
+test "narrowing keeps the order, though the messages that are left would rank otherwise alone"
+    with scenarios {
+  with_mail(() => {
+    write_file("mail/cur/short", "From: cy@example.com\n\ncargo")
+    write_file("mail/cur/twice", "From: cy@example.com\n\ncargo cargo and four more words")
+    _ = run_command("update mail")
+    alone = run_command("search cargo").stdout.lines().map(line => copy line)
+    write_file("mail/cur/long", "From: di@example.com\n\ncargo{" filler".repeat(500)}")
+    _ = run_command("update mail")
+    expect run_command("search cargo").stdout.lines().first_items(2) == [alone[1], alone[0]]
+    expect run_command("search cargo --from cy") == printing([alone[1], alone[0]])
+  })
+}

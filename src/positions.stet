@@ -94,6 +94,19 @@ pub fn phrase_starts(found: WordPositions, phrase: Phrase) -> List<Size> {
   starts
 }
 
+// Like `phrase_starts`, but quicker for words that haven't been numbered.
+pub fn starts_in(words: [Text], phrase: Phrase) -> List<Size> {
+  claim result.is_sorted()
+  claim every start: Size { result.has(start) == reads(words, phrase, start) }
+
+  var starts = List<Size>()
+  for at in 0..words.size {
+    if words[at..].starts_with(phrase) { starts.push(at) }
+  }
+
+  starts
+}
+
 // Returns the starts that have one of `next` exactly `offset` words after them.
 fn followed_by(starts: [Size], next: Positions, offset: Size) -> List<Size> {
   proved require starts.is_sorted()

@@ -6,6 +6,7 @@
 import bytes { Bytes }
 import crc
 import io
+import printf
 import system
 import ./postings { Damaged, Slot }
 
@@ -19,6 +20,9 @@ pub data Stamp {
 }
 
 pub data Message { path: Text, stamp: Stamp, date: Moment?, sender: Text, word_count: Size }
+
+// A sender is whatever a stranger wrote, so it's kept from adding lines or driving the terminal.
+pub fn Message.printed_sender(self) -> Text { printf.replace_control_chars(@sender) }
 
 pub data Entry { word: Text, postings: List<u8> }
 data Extent { start: Size, size: Size }

@@ -35,6 +35,8 @@ type Command =
 data Search {
   limit: Limit?,        // print only the best N matches
   senders: List<Text>,  // keep mail whose sender has these words, in this order
+  since: Text?,         // keep mail from this YYYY, YYYY-MM or YYYY-MM-DD on, in UTC
+  until: Text?,         // keep mail up to the end of this one
 }
 
 type Folders = List<cli.File> where it.size > 0
@@ -42,7 +44,13 @@ type Arguments = List<Text> where it.size > 0
 type Limit = Int where it >= 1
 
 Options is cli.Cli { index as "--index FOLDER", command as "COMMAND" }
-Search is cli.Cli { limit as "-n --limit N", senders as "--from TEXT" }
+
+Search is cli.Cli {
+  limit as "-n --limit N",
+  senders as "--from TEXT",
+  since as "--since DATE",
+  until as "--until DATE"
+}
 
 fn index_folder(named: cli.File?) -> Path {
   named?.path()
@@ -74,7 +82,10 @@ fn update(folder: Path, folders: Folders) -> u8 {
 }
 
 fn filter_for(options: Search) -> Filter {
-  Filter { senders: options.senders.map(text => narrowing.parse_sender(text)) }
+  Filter {
+    senders: options.senders.map(text => narrowing.parse_sender(text)),
+    period: narrowing.parse_period(options.since, options.until),
+  }
 }
 
 // Returns 1 if nothing matches, as grep does.

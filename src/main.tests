@@ -462,3 +462,24 @@ test "narrowing keeps the order, though the messages that are left would rank ot
     expect run_command("search cargo --from cy") == printing([alone[1], alone[0]])
   })
 }
+
+test "--since and --until include the whole of their year, month or day" with scenarios {
+  with_three_senders(() => {
+    expect search_with("--until 2024-03") == printing([line_b])
+    expect search_with("--since 2024-04-01") == printing([line_a])
+    expect search_with("--since 2024 --until 2024") == printing([line_a, line_b])
+    expect search_with("--since 2024-04-01 --until 2024-04") == printing([line_a])
+    expect search_with(each("--since 0000", "--until 9999")) == printing([line_a, line_b])
+    expect search_with("--since 2024-04 --from joanna") == nothing_found
+  })
+}
+
+test "a bad date is explained" with scenarios {
+  with_three_senders(() => {
+    is_bad = "needs a real date, as YYYY, YYYY-MM or YYYY-MM-DD"
+    expect search_with("--since {each("2023-02-29", "yesterday")}") == refusal("--since {is_bad}")
+    expect search_with("--until 2024-3") == refusal("--until {is_bad}")
+    expect search_with("--since 2024-04 --until 2024-03-31")
+      == refusal("--since begins after --until ends")
+  })
+}

@@ -17,8 +17,20 @@ pub fn Root.open(path: Path) -> Root {
 }
 
 fn Root.locate(path: Path) -> Root {
-  name = io.real_path(path).trim_suffix("/")
-  Root { path, name, identity: io.stat(path).map(stat => (stat.device, stat.inode)) }
+  Root {
+    path,
+    name: real_name(path),
+    identity: io.stat(path).map(stat => (stat.device, stat.inode)),
+  }
+}
+
+fn real_name(path: Path) -> Text { io.real_path(path).trim_suffix("/") }
+
+// Returns what the names of the messages below this folder begin with. It needn't be readable.
+pub fn folder_name(path: Path) -> Text {
+  name = real_name(path)
+  if io.stat(path)?.kind is not some(:folder) { fail io.error(path, :not_folder) }
+  name
 }
 
 // Returns the root as its path leads now, which changes if a link or a folder on the way does. One
@@ -204,11 +216,11 @@ spec fn Survey.was_looked_for(self, name: Text) -> Bool {
   @files.has(name) or any folder in @folders { is_within(name, folder) }
 }
 
-spec fn is_within(name: [u8], place: [u8]) -> Bool {
+pub spec fn is_within(name: [u8], place: [u8]) -> Bool {
   name.starts_with(place) and (name.size == place.size or name[place.size] == '/')
 }
 
-fn is_at_or_below(name: Str, places: Set<Text>) -> Bool {
+pub fn is_at_or_below(name: Str, places: Set<Text>) -> Bool {
   claim result == any listed in places { is_within(name, listed) }
 
   var place = name

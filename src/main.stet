@@ -33,10 +33,11 @@ type Command =
   | search(query: Arguments, Search)  // find a word, a "whole phrase", or invoice NEAR/5 overdue
 
 data Search {
-  limit: Limit?,        // print only the best N matches
-  senders: List<Text>,  // keep mail whose sender has these words, in this order
-  since: Text?,         // keep mail from this YYYY, YYYY-MM or YYYY-MM-DD on, in UTC
-  until: Text?,         // keep mail up to the end of this one
+  limit: Limit?,            // print only the best N matches
+  senders: List<Text>,      // keep mail whose sender has these words, in this order
+  since: Text?,             // keep mail from this YYYY, YYYY-MM or YYYY-MM-DD on, in UTC
+  until: Text?,             // keep mail up to the end of this one
+  folders: List<cli.File>,  // keep mail at or below this folder
 }
 
 type Folders = List<cli.File> where it.size > 0
@@ -50,6 +51,8 @@ Search is cli.Cli {
   senders as "--from TEXT",
   since as "--since DATE",
   until as "--until DATE"
+
+  folders as "--in FOLDER"
 }
 
 fn index_folder(named: cli.File?) -> Path {
@@ -85,6 +88,7 @@ fn filter_for(options: Search) -> Filter {
   Filter {
     senders: options.senders.map(text => narrowing.parse_sender(text)),
     period: narrowing.parse_period(options.since, options.until),
+    folders: Set.of(options.folders.map(each => maildirs.folder_name(each.path()))),
   }
 }
 

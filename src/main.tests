@@ -483,3 +483,24 @@ test "a bad date is explained" with scenarios {
       == refusal("--since begins after --until ends")
   })
 }
+
+test "--in keeps the messages at or below any of its folders" with scenarios {
+  with_three_senders(() => {
+    make_link("work", "Mail/.Work")
+    folder = each("Mail/.Work", "work/", "work/cur", "/here/Mail/cur/../.Work/.")
+    expect search_with("--in {folder}") == printing([line_a])
+    expect search_with("--in Mail/cur --in {folder}") == printing([line_a, line_c])
+    expect search_with("--in {folder} --from joanna") == nothing_found
+    expect search_with("--in {folder} --in {each("Mail", "/")}")
+      == printing([line_a, line_b, line_c])
+  })
+}
+
+test "--in has to name a folder, though it may have no mail" with scenarios {
+  with_three_senders(() => {
+    expect search_with("--in Mail --in Mail/nowhere")
+      == refusal(`"Mail/nowhere": no such file or folder`)
+    expect search_with("--in Mail/cur/C") == refusal(`"Mail/cur/C": it isn't a folder`)
+    expect search_with("--in home") == nothing_found
+  })
+}

@@ -1,5 +1,6 @@
 // Keeps just the matches that pass a search's options.
 import time { Date, YearMonth }
+import ./maildirs
 import ./positions { Phrase }
 import ./segment { Message }
 import ./words
@@ -20,7 +21,7 @@ const all_days = Period {
 }
 
 // An option that wasn't given is empty or none, and lets every message pass.
-pub data Filter { senders: List<Phrase>, period: Period? }
+pub data Filter { senders: List<Phrase> = [], period: Period? = none, folders: Set<Text> = Set() }
 
 pub fn parse_sender(text: Str) -> Phrase {
   Phrase.of(words.split(text)) else fail Mistake.no_sender_words
@@ -55,9 +56,13 @@ fn days_of(text: Str) -> Period? {
 pub fn Filter.keeps(self, message: Message) -> Bool {
   claim result
     == ((@senders.is_empty() or any sender in @senders { is_from(message, sender) })
-      and (@period is not some(period) or is_sent_in(message, period)))
+      and (@period is not some(period) or is_sent_in(message, period))
+      and (@folders.is_empty()
+        or any folder in @folders { maildirs.is_within(message.path, folder) }))
 
-  (@period is not some(period) or is_sent_in(message, period)) and @has_sender_of(message)
+  (@period is not some(period) or is_sent_in(message, period))
+    and (@folders.is_empty() or maildirs.is_at_or_below(message.path, @folders))
+    and @has_sender_of(message)
 }
 
 fn is_sent_in(message: Message, period: Period) -> Bool {

@@ -1,9 +1,9 @@
 import system
 import ./segment { Stamp }
 
-fn message_with(date: Moment? = none, path: Str = "/mail/cur/1") -> Message {
+fn message_with(date: Moment?) -> Message {
   stamp = Stamp { size: 0, modified: system.FileTime.from_seconds(0), inode: 1 }
-  Message { path, stamp, date, sender: "", word_count: 0 }
+  Message { path: "/mail/cur/1", stamp, date, sender: "", word_count: 0 }
 }
 
 test "only the three forms of a real date are read" {
@@ -53,7 +53,7 @@ test "the dates that pass are those whose printed form begins within the two" {
     return
   }
 
-  filter = Filter { senders: [], period: parse_period(since, until) }
+  filter = Filter { period: parse_period(since, until) }
   expect not filter.keeps(message_with(date: none))
   for printed in moments {
     passes = printed[..since.size] >= since and printed[..until.size] <= until
@@ -62,6 +62,6 @@ test "the dates that pass are those whose printed form begins within the two" {
 }
 
 test "a date after the year 9999 counts as its last day, as it's printed" {
-  filter = Filter { senders: [], period: parse_period("9999-12-31", "9999") }
+  filter = Filter { period: parse_period("9999-12-31", "9999") }
   expect filter.keeps(message_with(date: Moment.from_ms(time.max_millis) + 2h))
 }

@@ -43,6 +43,30 @@ pub fn split(text: Str) -> List<Text> {
   found
 }
 
+// Some of a text's bytes, or of its words. `end` is just past the last.
+pub data Span { start: Size, end: Size }
+
+// Returns the bytes that each of `split`'s words was written with.
+pub fn spans(text: Str) -> List<Span> {
+  var found = List<Span>(), is_in_word = false, can_grow = false
+  for (start, c) in unicode.char_indices(text) {
+    kind = role(c)
+    end = start + c.utf8_size()
+    if kind is :separates {
+      is_in_word = false
+      can_grow = false
+    } else if kind is :alone or (kind is :joins and not can_grow) {
+      found.push(Span { start, end })
+      is_in_word = true
+      can_grow = kind is :joins
+    } else if is_in_word and kind is not :invisible {
+      found[found.size - 1].end = end
+    }
+  }
+
+  found
+}
+
 // Whether `split` would find a word. It stops at the first, however long the text is.
 pub fn has_any(text: Str) -> Bool { text.chars.any(c => role(c) is :joins | :alone) }
 

@@ -95,3 +95,29 @@ test "a cut keeps each word that fits, and no piece of another" (picks: List<(u8
     expect split(cut_to(text, max_bytes)) == words_that_fit(pieces, max_bytes)
   }
 }
+
+fn as_written(text: Str) -> List<Str> { spans(text).map(span => text[span.start..span.end]) }
+
+test "a word's span is from its first letter to its last letter or accent" {
+  expect as_written("\u{301}Ann's \u{ad}CA\u{ad}FE\u{301}\u{ad}, Q3予ﾃﾞok")
+    == ["Ann", "s", "CA\u{ad}FE\u{301}", "Q3", "予", "ﾃﾞ", "ok"]
+}
+
+fn check_spans(text: Str) {
+  expect (text, as_written(text).map(word => split(word).join("|"))) == (text, split(text))
+}
+
+test "each word has a span, which reads as that word" (text: Text, picks: List<u8>) {
+  check_spans(text)
+  check_spans(picks.map(pick => odd_chars[Int(pick) % odd_chars.size]).join(""))
+}
+
+// `split` composes a text's characters first, and `spans` can't.
+test "no character has other spans than words, whether it's composed or not" {
+  set_time_limit(120s)
+  (first, end) = each((0, 0x20100), (0x2f800, 0x2fa20), (0xe0000, 0xe0200))
+  for code in first..end {
+    c = Char.of(u32(code)) else continue
+    check_spans("{c} a{c}b 予{c}{c}\u{301} {unicode.nfd("{c}")}b")
+  }
+}

@@ -19,6 +19,9 @@ pub const max_text_bytes = 4 << 20
 pub data Mail {
   date: Moment?,
   sender: Text,
+  subject: Text = "",
+  // the chosen parts, quotes and all, with their lines as a reader sees them
+  texts: List<Text> = [],
   words: List<Text>,     // the counted words: the subject's, and then the body's
   problems: List<Text>,  // how it's malformed, if it is
   is_text_cut: Bool = false,
@@ -30,17 +33,28 @@ pub fn decode(file: [u8], text_limit: Size = max_text_bytes) -> Mail {
     identical(message, mime.parse(file, mime.Limits {}).0)
       and limit == text_limit
       and result.words == counted_words(subject_of(message), body.texts)
+      and result.subject == subject_of(message)
+      and result.texts == body.texts
   }
 
   (message, flaws) = mime.parse(file, mime.Limits {})
   var problems = flaws.map(flaw => "{flaw}")
   body = body_of(message, text_limit, edit problems)
-  counted = counted_words(subject_of(message), body.texts)
+  subject = subject_of(message)
+  counted = counted_words(subject, body.texts)
   date = date_of(message.headers)
   if date is none { problems.push("it has no valid date") }
   sender = sender_of(message.headers)
   if sender.is_empty() { problems.push("it has no sender") }
-  Mail { date, sender, words: counted, problems, is_text_cut: body.is_cut }
+  Mail {
+    date,
+    sender,
+    subject,
+    texts: body.texts,
+    words: counted,
+    problems,
+    is_text_cut: body.is_cut,
+  }
 }
 
 fn subject_of(message: mime.Part) -> Text { message.headers.get_text("subject") else "" }

@@ -16,6 +16,8 @@ test "the subject's words come first, and then the author's own" {
   expect decode(file.replace("\n", each("\n", "\r\n"))) == Mail {
     date: time.parse("2027-01-04T09:00:00Z"),
     sender: "Ann Lee <ann@example.com>",
+    subject: "Re: budget",
+    texts: ["Agreed.\n\nOn Sunday, Bob wrote:\n> Cut it?\n\nAnn"],
     words: ["re", "budget", "agreed", "ann"],
     problems: [],
   }

@@ -19,6 +19,24 @@ pub fn own_lines(lines: [Str]) -> List<Str> {
   own_line_numbers(lines).map(at => lines[at])
 }
 
+// Returns the same lines, split wherever others were left out. The first stretch may be empty.
+pub fn own_stretches(lines: [Str]) -> List<[Str]> {
+  claim result.flat_map(stretch => stretch) == own_lines(lines)
+
+  var stretches = List<[Str]>(), start = 0, end = 0
+  for number in own_line_numbers(lines) {
+    if number != end {
+      stretches.push(lines[start..end])
+      start = number
+    }
+
+    end = number + 1
+  }
+
+  stretches.push(lines[start..end])
+  stretches
+}
+
 fn own_line_numbers(lines: [Str]) -> List<Size> {
   claim result == range_list(0, lines.size).filter(at => is_own(lines, at))
   claim every at in result { at < lines.size and not is_left_out(lines, at) }

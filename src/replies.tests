@@ -1,5 +1,6 @@
 // Compares the words that a message is found by with a slow model of the quote rules in NOTES.md.
 // The model is told what each line is, so it shares none of the code that recognizes one.
+import ./excerpt
 import ./mail
 import ./words
 
@@ -132,6 +133,28 @@ fn each_wrote() -> Wrote {
 
 test "the counted words are the model's" (lines: List<Line>) {
   expect counted(lines) == model(lines)
+}
+
+// A line that's left out becomes a "|" here, and each run of those between two others an ellipsis.
+fn model_of_authors_text(lines: [Line]) -> Text {
+  var kept = ""
+  for at, line in lines {
+    below = lines[at + 1..]
+    if quotes_the_rest(line, below, words.split(kept)) { break }
+    kept.add(if is_left_out(line, below) { "|" } else { " {line.text(at).replace("\u{a0}", "")}" })
+  }
+
+  stretches = kept.split('|').map(stretch => stretch.words().list().join(" "))
+  stretches.filter(stretch => not stretch.is_empty()).join(" … ")
+}
+
+test "the author's text that's shown is the model's" (lines: List<Line>) {
+  plain = List.filled_by(lines.size, at => lines[at].text(at)).join("\n")
+  html = List.filled_by(lines.size, at => lines[at].html(at)).join("")
+  for (kind, body) in [("plain", plain), ("html", html)] {
+    decoded = mail.decode("Content-Type: text/{kind}; charset=utf-8\n\n\n{body}")
+    expect excerpt.authors_text(decoded.texts) == model_of_authors_text(lines)
+  }
 }
 
 test "every arrangement of a From: and a Sent: line is read as the model says" {

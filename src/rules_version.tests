@@ -17,7 +17,7 @@ table recorded_answers(version: Int) -> Str {
 // No sample can show a rule that's yet to be written, so any edit to the rules' code fails a test.
 // If it gives some file a different answer, raise `rules_version`, and add such a file below. In
 // either case, then put the new digest here.
-const recorded_code = "470ffc816983085e"
+const recorded_code = "8087257cb434a50a"
 
 const mail_code: [u8] = embed "mail.stet"
 const html_text_code: [u8] = embed "html_text.stet"

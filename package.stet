@@ -2,5 +2,7 @@ stet 55 sha384:26ddffcae810c9e652173bd82c143449b901fbec22662ef3d37be99e9c436ea6b
 
 // All that this program may access. If its code needs more, stet check says what to add.
 limits src/main.stet
-  may read args
+  // `search --show` reads the mail that the index names, and isn't told where that is.
+  may read anything
   may edit $--index, $XDG_DATA_HOME/mailsearch, $HOME/.local/share/mailsearch
+  only src/showing may use system.any_path

@@ -20,7 +20,7 @@ const files_per_round = 512  // how many the cores share out at a time
 // One file mustn't make an update take 1 GB. This fits any text within the limits on size, and
 // leaves room for the rest of a batch. Only a file that's built to swell, as by millions of
 // attributes in one tag, needs more.
-const memory_per_file = 600 << 20
+pub const memory_per_file = 600 << 20
 
 type Reading = ready(Prepared, Remarks) | unreadable(io.Error) | undecodable
 
@@ -238,12 +238,19 @@ fn read_start(path: Path, max_bytes: Size) -> FileStart {
   }
 
   whole = io.read(path, max_bytes) catch io.Error { reason: :too_large, .. } {
-    var bytes = io.open(path).read_exact(0, max_bytes) else fail io.error(path, :changed)
-
-    // Half a character would make UTF-8 that isn't labeled look like some other charset.
-    bytes.truncate(bytes.trim_partial_char().size)
-    return FileStart { bytes, is_cut: true }
+    return FileStart { bytes: read_cut(io.open(path), max_bytes), is_cut: true }
   }
 
   FileStart { bytes: whole, is_cut: false }
+}
+
+// Reads the start of a file that's longer than `max_bytes`.
+pub fn read_cut(file: io.File, max_bytes: Size) -> List<u8> {
+  claim if succeeds { result.size <= max_bytes }
+
+  var bytes = file.read_exact(0, max_bytes) else fail file.error(:changed)
+
+  // Half a character would make UTF-8 that isn't labeled look like some other charset.
+  bytes.truncate(bytes.trim_partial_char().size)
+  bytes
 }

@@ -13,9 +13,10 @@ import ./location
 import ./maildirs { Root, Survey }
 import ./narrowing { Filter }
 import ./postings { Damaged }
-import ./query
+import ./query { Query }
 import ./search
 import ./segment { Message }
+import ./showing
 import ./watcher
 
 // Only the index's own code changes files, so the code that's given mail's paths only reads them.
@@ -38,6 +39,7 @@ data Search {
   since: Text?,             // keep mail from this YYYY, YYYY-MM or YYYY-MM-DD on, in UTC
   until: Text?,             // keep mail up to the end of this one
   folders: List<cli.File>,  // keep mail at or below this folder
+  show: Bool,               // add each message's subject and an excerpt
 }
 
 type Folders = List<cli.File> where it.size > 0
@@ -101,7 +103,13 @@ fn print_matches(folder: Path, arguments: Arguments, options: Search) -> u8 {
   // This comes after the ranking, since each match's score depends on the others.
   matches.retain(message => filter.keeps(message))
   io.with_stdout(add => {
-    for message in matches.first_items(options.limit else matches.size) { add(line_for(message)) }
+    for message in matches.first_items(options.limit else matches.size) {
+      add(concat([
+        line_for(message),
+        if options.show { shown(message, clauses) } else { "" },
+        "\n",
+      ]))
+    }
   })
 
   if matches.is_empty() { 1 } else { 0 }
@@ -111,7 +119,12 @@ fn line_for(message: Message) -> List<u8> {
   path = system.raw_name_bytes(message.path)
     .map(byte => if byte < ' ' or byte == 0x7f { '?' } else { byte })
   date = if message.date is some(moment) { "{time.Timestamp.of(moment)}" } else { "-" }
-  concat([path, "\t{date}\t{message.printed_sender()}\n"])
+  concat([path, "\t{date}\t{message.printed_sender()}"])
+}
+
+fn shown(message: Message, clauses: Query) -> Text {
+  fields = showing.fields_for(message, clauses) else return "\t-\t-"
+  "\t{fields.subject}\t{fields.excerpt}"
 }
 
 fn run(folder: Path, command: Command) -> u8 {

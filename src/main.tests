@@ -504,3 +504,64 @@ test "--in has to name a folder, though it may have no mail" with scenarios {
     expect search_with("--in home") == nothing_found
   })
 }
+
+const shown_a = "{line_a}\tRe: Freight budget\tAgreed. … The [FREIGHT budget] is $5,000 (+3%)!"
+const shown_b = "{line_b}\tFreight budget\t[Freight budget] … See you at the café."
+const shown_c = "{line_c}\t\tBudget first, then freight & a [freight budget]."
+
+test "--show adds each line's subject and an excerpt" with scenarios {
+  with_three_senders(() => {
+    expect search_with("--show") == printing([shown_a, shown_b, shown_c])
+    expect search_with("--show --from @ex.org --until 2024-03 --in Mail") == printing([shown_b])
+    expect run_command("search --show secret") == nothing_found
+  })
+}
+
+fn excerpts(arguments: Str) -> List<Text> {
+  lines = run_command("search --show {arguments}").stdout
+  lines.lines().sorted().map(line => copy line.split('\t').list()[4])
+}
+
+test "an excerpt marks the query's first phrase, or each side of its first NEAR" with scenarios {
+  with_three_senders(() => {
+    expect excerpts("freight NEAR/3 budget") == [
+      "Agreed. … The [FREIGHT] [budget] is $5,000 (+3%)!",
+      "[Freight] [budget] … See you at the café.",
+      "[Budget] first, then [freight] & a freight budget.",
+    ]
+    expect excerpts("'budget see'") == ["Freight [budget … See] you at the café."]
+    expect excerpts("cafe freight") == ["See you at the [café]."]
+  })
+}
+
+test "a subject or an excerpt can't add a field or a line, or drive the terminal" with scenarios {
+  with_mail(() => {
+    write_file("mail/new/3", "Subject: =?utf-8?Q?Q3=09=0D=0Aplan?=\n\ncargo\u{1b}[2J budget")
+    write_file("mail/new/4", "Subject: =?utf-8?Q?_odd=1B=00=E2=80=AE_?=\n\n")
+    _ = run_command("update mail")
+    expect run_command("search --show cargo")
+      == printing(["/here/mail/new/3\t-\t\tQ3 plan\t[cargo]\u{fffd}[2J budget"])
+    expect run_command("search --show odd")
+      == printing(["/here/mail/new/4\t-\t\todd\u{fffd}\u{fffd}\t[odd]\u{fffd}\u{fffd}"])
+  })
+}
+
+test "a file that has gone or changed isn't shown, and is only warned of if it's printed"
+    with scenarios {
+  with_three_senders(() => {
+    remove_file("Mail/.Work/cur/A")
+    write_file("Mail/.Workshop/cur/B", "From: Bob <bob@ex.org>\n\n{"freight budget ".repeat(20)}")
+    result = search_with("--show")
+    expect result.exit_code == 0
+    expect result.stdout.lines() == ["{line_a}\t-\t-", "{line_b}\t-\t-", shown_c]
+    expect result.stderr.lines() == [
+      `warn: can't show a message path="/here/Mail/.Work/cur/A" reason=no such file or folder`,
+      `warn: can't show a message path="/here/Mail/.Workshop/cur/B" `
+        + `reason=it has changed since it was indexed`,
+    ]
+
+    expect search_with("--show --from zoe") == printing([shown_c])
+    expect not search_with("--show -n 1").stderr.contains("cur/B")
+    expect search_with("") == printing([line_a, line_b, line_c])
+  })
+}

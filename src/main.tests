@@ -565,3 +565,28 @@ test "a file that has gone or changed isn't shown, and is only warned of if it's
     expect search_with("") == printing([line_a, line_b, line_c])
   })
 }
+
+test "whatever fails, each line is shown in full, or is warned of" with scenarios {
+  with_three_senders(() => {
+    result = simulate(() => search_with("--show"))
+    if result.exit_code == 2 {
+      // Either output was lost, or the index couldn't be read, which comes before any output.
+      expect result.stderr.contains(`mailsearch: "standard output"`)
+        or (result.stdout == "" and not result.stderr.contains("/Mail/"))
+      return
+    }
+
+    expected = [shown_a, shown_b, shown_c].map(shown => {
+      fields = shown.split('\t').list()
+      is_warned_of = result.stderr.contains("can't show a message path=\"{fields[0]}\"")
+      if is_warned_of { "{fields[..3].join("\t")}\t-\t-" } else { copy shown }
+    })
+
+    whole = "{expected.join("\n")}\n"
+    if result.exit_code == 137 {
+      expect whole.starts_with(result.stdout)  // The program was killed.
+    } else {
+      expect result.exit_code == 0 and result.stdout == whole
+    }
+  })
+}

@@ -51,6 +51,20 @@ def found(query):
     return sorted(name_of(line.split("\t")[0]) for line in result.stdout.decode().splitlines())
 
 
+def shown(query, memory="1G"):
+    """Returns each match's excerpt, by its name."""
+    result = subprocess.run(
+        [PROGRAM, "search", "--index", "index", "--show", query],
+        env={**os.environ, "STET_MEMORY": memory},
+        capture_output=True,
+        text=True,
+        check=True,
+    )
+    lines = [line.split("\t") for line in result.stdout.splitlines()]
+    assert all((path in result.stderr) == (excerpt == "-") for path, *_, excerpt in lines)
+    return {name_of(path): excerpt for path, *_, excerpt in lines}
+
+
 # Large files that aren't mail at all.
 write("cur/1", SENT, b"\nfreight budget\n")
 write("photos/new/video.mp4", *(random.randbytes(1_000_000) for _ in range(200)))
@@ -73,6 +87,9 @@ picture = b'<img src="data:image/png;base64,%s">' % base64.b64encode(random.rand
 write("cur/picture", HTML, picture, b"<p>invoice overdue</p>")
 assert limited(update()) == ["cur/pdf"]
 assert found("freight budget") == ["cur/pdf"] and found("invoice overdue") == ["cur/picture"]
+assert shown("freight") == {"cur/pdf": "[freight] budget"}
+assert shown("overdue") == {"cur/picture": "invoice [overdue]"}
+assert shown("plans", memory="40M")["cur/pdf"] == "-"
 start_again()
 
 # A long text, with the cut at each place in a line.
@@ -117,6 +134,7 @@ WIDE = b"\x80" * 60 + b"\r\n"  # In Windows-1252, which takes three times the ro
 for head, make in [
     (SENT + b"\n", lambda: [repeated(b"\n")]),
     (SENT + b"\n", lambda: [repeated(b"a\r")]),
+    (SENT + b"\n", lambda: [repeated(b">\na\n")]),
     (SENT + b"\n", lambda: [repeated(WIDE)]),
     (SENT + b"\n", lambda: numbered(b"%s ")),
     (FLOWED, lambda: [repeated(b" \n")]),
@@ -127,12 +145,23 @@ for head, make in [
 ]:
     assert limited(check_beside_other_mail([head, b"alpha\n", *make()])) == ["cur/large"]
     assert found("alpha") == ["cur/large"]
+    assert shown("plans")["cur/large"].startswith("[Plans] … alpha")
     start_again()
 
 # The libraries make a list of a tag's attributes, and of a part's uuencoded files. One that's made
 # to be endless has to be given up, though the machine has room for it.
 for head, piece in [(HTML + b"<a", b" a"), (SENT + b"\n", b"a\nbegin 644 a\n#86)C\n`\nend\n")]:
     check_skipped([head, repeated(piece)], memory="8G")
+
+# So does one that has taken an indexed file's place, and kept its stamp.
+head = HTML + b"<a"
+write("cur/swapped", head, repeated(b"aa"))
+update()
+times = os.stat("Mail/cur/swapped")
+write("cur/swapped", head, repeated(b" a"))
+os.utime("Mail/cur/swapped", ns=(times.st_atime_ns, times.st_mtime_ns))
+assert shown("plans", memory="8G") == {"cur/swapped": "-"}
+start_again()
 
 # There may be too little memory to decode a file, or even to read it.
 numbers = b"".join(b"%x\n" % number for number in range(600_000))

@@ -28,6 +28,24 @@ finds "$odd_name" invoice NEAR/5 overdue
 test "$(stat -c %a home/.local/share/mailsearch)" = 700
 test "$(stat -c %a home/.local/share/mailsearch/segment-0)" = 600
 
+# shows EXPECTED QUERY...: checks the excerpt, from a folder that has no mail below it.
+shows() {
+  expected=$1
+  shift
+  (cd home && timeout 20 "$PROGRAM" search --show "$@") > out
+  test "$(cut -f 5 out)" = "$expected" || { echo "$*: got $(cat out)"; exit 1; }
+}
+
+ln -s work/cur link
+shows 'The [invoice] is overdue' invoice
+shows 'The invoice is [overdue]' overdue --in ../link/ --in ../mail
+finds '' invoice --in mail
+
+# A pipe in a message's place mustn't be waited for.
+rm mail/new/1
+mkfifo mail/new/1
+shows - freight
+
 rm mail/new/1
 "$PROGRAM" update mail work
 finds '' freight

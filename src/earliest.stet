@@ -73,6 +73,16 @@ fn first_pair(text: [Text], left: Phrase, right: Phrase, distance: Distance) -> 
     }
   }
 
+  claim every start: Size {
+    every next: Size {
+      if positions.reads(text, left, start)
+          and positions.reads(text, right, next)
+          and 0 <= next - (start + left.size) < distance {
+        result is not none
+      }
+    }
+  }
+
   right_starts = positions.starts_in(text, right)
   for start in positions.starts_in(text, left) {
     end = start + left.size

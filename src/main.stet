@@ -96,23 +96,39 @@ fn filter_for(options: Search) -> Filter {
 
 // Returns 1 if nothing matches, as grep does.
 fn print_matches(folder: Path, arguments: Arguments, options: Search) -> u8 {
+  // Narrowing only takes lines away, and the limit counts what's left.
+  claim before print_lines(printed, _, _) {
+    any search.run(_, _) returned ranked {
+      any filter_for(_) returned filter {
+        printed == ranked
+          .filter(message => filter.keeps(message))
+          .first_items(options.limit else ranked.size)
+      }
+    }
+  }
+
+  // Only --show reads mail.
+  claim never uses files except [search.run, maildirs.folder_name, showing.fields_for]
+  claim if not options.show { showing.fields_for never called }
+
   clauses = query.parse(arguments)
   filter = filter_for(options)
   var matches = search.run(folder, clauses)
 
   // This comes after the ranking, since each match's score depends on the others.
   matches.retain(message => filter.keeps(message))
+  print_lines(matches.first_items(options.limit else matches.size), clauses, options.show)
+  if matches.is_empty() { 1 } else { 0 }
+}
+
+fn print_lines(messages: [Message], clauses: Query, show: Bool) {
+  claim before showing.fields_for(message, _) { show and messages.has(message) }
+
   io.with_stdout(add => {
-    for message in matches.first_items(options.limit else matches.size) {
-      add(concat([
-        line_for(message),
-        if options.show { shown(message, clauses) } else { "" },
-        "\n",
-      ]))
+    for message in messages {
+      add(concat([line_for(message), if show { shown(message, clauses) } else { "" }, "\n"]))
     }
   })
-
-  if matches.is_empty() { 1 } else { 0 }
 }
 
 fn line_for(message: Message) -> List<u8> {

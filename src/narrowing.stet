@@ -67,6 +67,9 @@ pub fn Filter.keeps(self, message: Message) -> Bool {
 
 fn is_sent_in(message: Message, period: Period) -> Bool {
   claim if message.date is none { not result }
+  claim if message.date is some(moment) and time.min_millis <= moment.ms() <= time.max_millis {
+    result == (period.first.start_of_day() <= moment < period.last.start_of_day() + 24h)
+  }
 
   message.date is some(moment) and period.first <= time.date(moment) <= period.last
 }

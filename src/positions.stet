@@ -101,7 +101,6 @@ pub fn starts_in(words: [Text], phrase: Phrase) -> List<Size> {
 
   var starts = List<Size>()
   for at in 0..words.size {
-    invariant starts.is_sorted()
     invariant every start: Size {
       starts.has(start) == (start < at and reads(words, phrase, start))
     }

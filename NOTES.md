@@ -1,7 +1,11 @@
 # Notes
 
 ## Open questions about the spec
-None.
+- Should `--links` ever clear out a real file? The ticket clears out all that's in FOLDER's cur and
+  new, but `--links ~/Mail` would then delete mail, and so would a search after a message was saved
+  in FOLDER. Rule 7 forbids that. So for now, a FOLDER with a regular file at any depth in its cur or
+  new is refused, and left as it was. That goes for a name with a leading dot too, which may be mail
+  that's being copied.
 
 ## Rules that must always hold
 1. A search finds the person who said something: no word of a quote that the rules below recognize,
@@ -26,6 +30,9 @@ None.
 14. Narrowing only takes lines away, and showing only adds fields: the lines that are left are in
     the order that they have without these options.
 15. A search reads mail only for `--show`, and then only the files that it prints.
+16. Once a search with `--links` has exited with 0 or 1, the links in FOLDER's cur and new lead to
+    exactly the files that it printed, one each.
+17. A search without `--links` writes nothing.
 
 ## Other rules
 - A word is a run of letters and digits, so "Ann's" and "e-mail" are two words each. In Chinese,
@@ -122,3 +129,12 @@ None.
 - An excerpt's 60 and 120 characters are counted as they're printed, with any ` … `. The word that a
   cut would split is a word by the usual rules, so a cut may leave "-mail" of "e-mail".
 - If two of a NEAR's pairs begin and end together, the excerpt shows the one in the query's order.
+- `--links` clears out every link in cur and new, whoever made it, and any pipe or folder there. It
+  leaves the rest of FOLDER alone, with what's in tmp.
+- `--links` makes any missing folders above FOLDER too. It refuses a FOLDER whose cur, new or tmp is
+  a link. If it's repeated, its last value is used.
+- A link has its file's real name and path, even where a `?` is printed. If the number makes a name
+  too long for the disk, FOLDER can't be filled.
+- If FOLDER can't be filled, or the search is killed, it may be left with only some of the old links
+  or of the new. If output is lost once the links are in place, as after `| head`, they stay.
+- Searches with the same FOLDER take turns. One waits until the other has printed its last line.

@@ -4,5 +4,6 @@ stet 55 sha384:26ddffcae810c9e652173bd82c143449b901fbec22662ef3d37be99e9c436ea6b
 limits src/main.stet
   // `search --show` reads the mail that the index names, and isn't told where that is.
   may read anything
-  may edit $--index, $XDG_DATA_HOME/mailsearch, $HOME/.local/share/mailsearch
+  may edit $--links, $--index, $XDG_DATA_HOME/mailsearch, $HOME/.local/share/mailsearch
   only src/showing may use system.any_path
+  only src/links may use FileControl.any_link_in

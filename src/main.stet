@@ -9,6 +9,7 @@ import system
 import time
 import ./index { AmongMail, Busy, Index, Occupied }
 import ./indexer
+import ./links
 import ./location
 import ./maildirs { Root, Survey }
 import ./narrowing { Filter }
@@ -19,8 +20,8 @@ import ./segment { Message }
 import ./showing
 import ./watcher
 
-// Only the index's own code changes files, so the code that's given mail's paths only reads them.
-claim never uses files except [files.read, Index.open, Index.update, Index.compact]
+// Only the index's own code and --links change files, so the code that opens mail only reads it.
+claim never uses files except [files.read, Index.open, Index.update, Index.compact, links.fill]
 
 // Finds phrases and nearby words in maildir folders, leaving out quoted replies.
 data Options {
@@ -40,6 +41,7 @@ data Search {
   until: Text?,             // keep mail up to the end of this one
   folders: List<cli.File>,  // keep mail at or below this folder
   show: Bool,               // add each message's subject and an excerpt
+  links: cli.File?,         // make this a maildir of links to just these matches
 }
 
 type Folders = List<cli.File> where it.size > 0
@@ -54,7 +56,7 @@ Search is cli.Cli {
   since as "--since DATE",
   until as "--until DATE"
 
-  folders as "--in FOLDER"
+  folders as "--in FOLDER", links as "--links FOLDER"
 }
 
 fn index_folder(named: cli.File?) -> Path {
@@ -108,7 +110,7 @@ fn print_matches(folder: Path, arguments: Arguments, options: Search) -> u8 {
   }
 
   // Only --show reads mail.
-  claim never uses files except [search.run, maildirs.folder_name, showing.fields_for]
+  claim never uses files except [search.run, maildirs.folder_name, showing.fields_for, links.fill]
   claim if not options.show { showing.fields_for never called }
 
   clauses = query.parse(arguments)
@@ -117,7 +119,9 @@ fn print_matches(folder: Path, arguments: Arguments, options: Search) -> u8 {
 
   // This comes after the ranking, since each match's score depends on the others.
   matches.retain(message => filter.keeps(message))
-  print_lines(matches.first_items(options.limit else matches.size), clauses, options.show)
+  best = matches.first_items(options.limit else matches.size)
+  if options.links is some(maildir) { links.fill(maildir.path(), best) }
+  print_lines(best, clauses, options.show)
   if matches.is_empty() { 1 } else { 0 }
 }
 

@@ -590,3 +590,119 @@ test "whatever fails, each line is shown in full, or is warned of" with scenario
     }
   })
 }
+
+const path_a = "/here/Mail/cur/100.a:2,S"
+const path_b = "/here/Mail/.Work/cur/100.a:2,S"
+const path_c = "/here/Mail/new/300.c"
+const path_d = "/here/Mail/cur/400.d:2,F"
+
+fn with_mail_to_link(scene: fn()) {
+  files: [(Str, [u8])] = [
+    ("Mail/cur/100.a:2,S", "From: ann@ex.org\nDate: 3 Mar 2024 10:00 UT\n\nfreight budget"),
+    ("Mail/.Work/cur/100.a:2,S", "From: bob@ex.org\nDate: 2 Mar 2024 10:00 UT\n\nfreight budget"),
+    ("Mail/new/300.c", "From: ann@ex.org\nDate: 1 Mar 2024 10:00 UT\n\nfreight budget"),
+    ("Mail/cur/400.d:2,F", "From: bob@ex.org\nDate: 1 Mar 2024 10:00 UT\n\ninvoice"),
+  ]
+
+  scenarios.run(main, autostart: false, settings: ["HOME=home"], files, () => {
+    expect run_command("update Mail").exit_code == 0
+    scene()
+  })
+}
+
+// Returns the name of everything below the folder, with where each link leads.
+fn listing(folder: Str) -> List<Text> {
+  main_host().run_function(() => {
+    io.walk(system.any_path(folder), _ => true).map(entry => {
+      if entry.stat.kind is not :link { return copy entry.name }
+      "{entry.name} -> {system.decode_file_name(file_details.link_target(entry.path))}"
+    }) catch e {
+      panic("{e}")
+    }
+  })
+}
+
+// The listing of a maildir that has just these in its cur.
+fn maildir_of(in_cur: [Text]) -> List<Text> {
+  var names: List<Text> = ["cur", "new", "tmp"]
+  for link in in_cur { names.push("cur/{link}") }
+  names.sorted()
+}
+
+fn freight_links() -> List<Text> {
+  maildir_of(["1.100.a:2,S -> {path_a}", "2.100.a:2,S -> {path_b}", "3.300.c -> {path_c}"])
+}
+
+// Searches with --links, which mustn't change what's printed or the exit code.
+fn search_into(folder: Str, arguments: Str) -> CommandResult {
+  result = run_command("search --links {folder} {arguments}")
+  expect result == run_command("search {arguments}")
+  result
+}
+
+fn paths_in(result: CommandResult) -> List<Text> {
+  result.stdout.lines().map(line => copy line.cut('\t').0)
+}
+
+test "--links makes a maildir with a link for each line" with scenarios {
+  with_mail_to_link(() => {
+    make_folder("empty")
+    make_link("link", "empty")
+    folder = each("found", "/here/found/", "empty/../found", "deep/below/found", "empty", "link")
+    result = search_into(folder, "freight")
+    expect result.exit_code == 0 and paths_in(result) == [path_a, path_b, path_c]
+    expect listing(folder) == freight_links()
+  })
+}
+
+test "--links numbers the lines that the other options leave" with scenarios {
+  with_mail_to_link(() => {
+    options = each("--from ann --show", "--in Mail/cur --in Mail/new -n 2 --since 2024")
+    expect paths_in(search_into("found", "{options} freight")) == [path_a, path_c]
+    expect listing("found") == maildir_of(["1.100.a:2,S -> {path_a}", "2.300.c -> {path_c}"])
+  })
+}
+
+test "a link has its file's real name, though that isn't printed" with scenarios {
+  with_mail(() => {
+    write_file("mail/new/a\nb", "\nodd")
+    _ = run_command("update mail")
+    expect paths_in(search_into("found", "odd")) == ["/here/mail/new/a?b"]
+    expect listing("found") == maildir_of(["1.a\nb -> /here/mail/new/a\nb"])
+  })
+}
+
+test "a search that fails for another reason leaves the links as they were" with scenarios {
+  with_mail_to_link(() => {
+    arguments = each("--since yesterday freight", "@", "--in nowhere freight", "--index i freight")
+    expect search_into("found", arguments).exit_code == 2
+    expect not listing(".").has("found")
+    _ = search_into("found", "freight")
+    expect search_into("found", arguments).exit_code == 2
+    expect listing("found") == freight_links()
+  })
+}
+
+test "if the maildir can't be made or filled, a search says why and prints no line" with scenarios {
+  with_mail_to_link(() => {
+    write_file("notes.txt", "my notes")
+    expect_refusal("search --links notes.txt freight", `"notes.txt": it isn't a folder`)
+
+    longest = "x".repeat(255)
+    write_file("Mail/cur/{longest}", "\nfreight")
+    _ = run_command("update Mail")
+    expect run_command("search --links found freight")
+      == refusal("\"found/cur/1.{longest}\": the path or the operation is invalid")
+  })
+}
+
+test "links below a watched folder are skipped, and never become matches" with scenarios {
+  with_mail_to_link(() => {
+    _ = search_into("Mail/.Found", "freight")
+    updated = run_command("update Mail")
+    expect updated.exit_code == 0
+    expect updated.stderr.count(`skipped what isn't a regular file path="/here/Mail/.Found/`) == 3
+    expect paths_in(run_command("search freight")) == [path_a, path_b, path_c]
+    expect listing("Mail/.Found") == freight_links()
+  })
+}

@@ -4,13 +4,42 @@ import system
 import unix { FileControl }
 import ./segment { Message }
 
-// Makes the maildir if it's missing, and links to each of the messages from its cur.
+// The maildir has this regular file in its cur or new, which clearing them out would destroy.
+pub data HoldsMail { path: Text }
+
+// Makes the maildir if it's missing, and leaves just a link to each message in its cur and new.
 pub fn fill(path: Path, messages: [Message]) {
   maildir = io.Folder.open_or_create(path)
+  _ = leftovers(maildir)  // One that's refused isn't even given the folders that it lacks.
   for name in ["cur", "new", "tmp"] { maildir.make_folders(name) }
+  clear(maildir)
   cur = maildir.subfolder("cur")
   for at, message in messages { add_link(cur, link_name(at + 1, message.path), message.path) }
-  cur.sync()
+  for name in ["cur", "new"] { maildir.sync(name) }
+}
+
+// It looks again until nothing is left, since a mail program may rename a link meanwhile.
+fn clear(maildir: io.Folder) {
+  loop {
+    names = leftovers(maildir)
+    if names.is_empty() { return }
+    for name in reverse names { maildir.remove(name, durable: false) }
+  }
+}
+
+// Returns all that's below cur and new, with each folder before what it holds.
+fn leftovers(maildir: io.Folder) -> List<Text> {
+  var names = List<Text>()
+  for folder in ["new", "cur"] {
+    if not maildir.exists(folder) { continue }
+    for entry in maildir.walk(folder, _ => true) {
+      name = "{folder}/{entry.name}"
+      if entry.stat.kind is :file | :unknown { fail HoldsMail { path: maildir.name_of(name) } }
+      names.push(name)
+    }
+  }
+
+  names
 }
 
 // The file's own name comes last, since a mail program reads the flags from its end.

@@ -9,7 +9,7 @@ import system
 import time
 import ./index { AmongMail, Busy, Index, Occupied }
 import ./indexer
-import ./links
+import ./links { HoldsMail }
 import ./location
 import ./maildirs { Root, Survey }
 import ./narrowing { Filter }
@@ -182,6 +182,8 @@ fn main() -> u8 {
         "mailsearch: {folder} is a cur or new folder, which is for mail, so give --index another"
       Occupied(_) =>
         "mailsearch: {folder} has no index and isn't empty, so give --index an empty folder"
+      HoldsMail(held) =>
+        "mailsearch: {held.path} may be mail, so move it or give --links another folder"
       error.Error(e) => "mailsearch: {e.detail()}"
       io.Error(e) => "mailsearch: {e}"
     })

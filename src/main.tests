@@ -1,5 +1,6 @@
 // These tests run the real main on a simulated machine.
 import file_details
+import sim
 import server/scenarios {
   CommandResult, check_all_or_nothing, check_concurrent, main_host, power_loss, read_file,
   read_file_bytes, remove_file, run_command, write_file,
@@ -704,5 +705,113 @@ test "links below a watched folder are skipped, and never become matches" with s
     expect updated.stderr.count(`skipped what isn't a regular file path="/here/Mail/.Found/`) == 3
     expect paths_in(run_command("search freight")) == [path_a, path_b, path_c]
     expect listing("Mail/.Found") == freight_links()
+  })
+}
+
+test "--links leaves just the latest search's matches" with scenarios {
+  with_mail_to_link(() => {
+    _ = search_into("found", "freight")
+    expect search_into("found", "invoice").exit_code == 0
+    expect listing("found") == maildir_of(["1.400.d:2,F -> {path_d}"])
+    expect search_into("found", "zebra") == nothing_found
+    expect listing("found") == maildir_of([])
+  })
+}
+
+fn rename(from: Str, to: Str) {
+  main_host().run_function(() => {
+    io.rename(system.any_path(from), system.any_path(to)) catch e { panic("{e}") }
+  })
+}
+
+test "a link is cleared out whatever it's now called, and one is made to a file that has gone"
+    with scenarios {
+  with_mail_to_link(() => {
+    _ = search_into("found", "freight")
+    rename(
+      "found/cur/1.100.a:2,S",
+      "found/cur/{each("1.100.a:2,RS", "1700000000.host", ".hidden")}",
+    )
+    rename("found/cur/3.300.c", "found/new/3.300.c")
+    remove_file("Mail/.Work/cur/100.a:2,S")
+    expect paths_in(search_into("found", "-n 2 freight")) == [path_a, path_b]
+    expect listing("found") == maildir_of(["1.100.a:2,S -> {path_a}", "2.100.a:2,S -> {path_b}"])
+  })
+}
+
+test "only cur and new are cleared out, and no link there is followed" with scenarios {
+  with_mail_to_link(() => {
+    mail = listing("Mail")
+    write_file("found/tmp/draft", "a draft")
+    write_file("found/dovecot.index", "a cache")
+    _ = search_into("found/new/inner", "invoice")
+    make_link("found/new/folder", "/here/Mail")
+    _ = search_into("found", "freight")
+    expect listing("found").filter(name => name is not "tmp/draft" | "dovecot.index")
+      == freight_links()
+    expect read_file("found/tmp/draft") == "a draft"
+    expect read_file("found/dovecot.index") == "a cache"
+    expect listing("Mail") == mail
+  })
+}
+
+fn holds_mail(path: Str) -> Text {
+  named = if path.has(',') { "\"{path}\"" } else { copy path }  // A plain word isn't quoted.
+  "{named} may be mail, so move it or give --links another folder"
+}
+
+test "a maildir of real mail is refused, and left as it was" with scenarios {
+  with_mail_to_link(() => {
+    make_link("link", "Mail/.Work")
+    write_file("unread/new/1", "From: cy@ex.org\n\nThis isn't indexed.")
+    (folder, file) = each(
+      ("Mail", "new/300.c"),
+      ("Mail/.Work", "cur/100.a:2,S"),
+      ("link", "cur/100.a:2,S"),
+      ("unread", "new/1"),
+    )
+    command = "search --links {folder} {each("freight", "zebra")}"
+    expect_refusal(command, holds_mail("{folder}/{file}"))
+  })
+}
+
+test "a message that was saved among the links isn't cleared out, and nor are they" with scenarios {
+  with_mail_to_link(() => {
+    _ = search_into("found", "freight")
+    saved = "found/{each("cur/4.100.a:2,S", "new/9", "cur/.partial", "cur/box/cur/1")}"
+    write_file(saved, "From: me@ex.org\n\nMy only copy.")
+    expect_refusal("search --links found invoice", holds_mail(saved))
+  })
+}
+
+test "a cur or new that's a link isn't followed" with scenarios {
+  with_mail_to_link(() => {
+    name = each("cur", "new")
+    make_folder("found")
+    make_link("found/{name}", "../Mail/{name}")
+    expect_refusal(
+      "search --links found freight",
+      "\"found/{name}\": it's a symbolic link, which isn't followed",
+    )
+  })
+}
+
+test "a link that's renamed during a search is still cleared out" with scenarios {
+  with_mail_to_link(() => {
+    _ = search_into("found", "invoice")
+    operation = each(1..=120)
+    (result, paused) = sim.pause_at_file_operation(
+      operation,
+      1m,
+      () => run_command("search --links found freight"),
+      _ => main_host().run_function(() => {
+        io.rename("found/cur/1.400.d:2,F", "found/cur/1.400.d:2,FS") catch e {
+          if e.reason is not :missing { panic("{e}") }
+        }
+      }),
+    )
+
+    if operation == 120 { expect paused is none }  // So no operation was left out.
+    expect result.exit_code == 0 and listing("found") == freight_links()
   })
 }

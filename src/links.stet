@@ -8,14 +8,19 @@ import ./segment { Message }
 pub data HoldsMail { path: Text }
 
 // Makes the maildir if it's missing, and leaves just a link to each message in its cur and new.
-pub fn fill(path: Path, messages: [Message]) {
+// No other search changes them until the lock that it returns is dropped.
+pub fn fill(path: Path, messages: [Message]) -> io.Lock {
   maildir = io.Folder.open_or_create(path)
   _ = leftovers(maildir)  // One that's refused isn't even given the folders that it lacks.
   for name in ["cur", "new", "tmp"] { maildir.make_folders(name) }
-  clear(maildir)
   cur = maildir.subfolder("cur")
+
+  // The maildir's top may be the index's folder too, which a watcher keeps locked.
+  lock = cur.lock()
+  clear(maildir)
   for at, message in messages { add_link(cur, link_name(at + 1, message.path), message.path) }
   for name in ["cur", "new"] { maildir.sync(name) }
+  lock
 }
 
 // It looks again until nothing is left, since a mail program may rename a link meanwhile.

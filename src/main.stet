@@ -120,7 +120,7 @@ fn print_matches(folder: Path, arguments: Arguments, options: Search) -> u8 {
   // This comes after the ranking, since each match's score depends on the others.
   matches.retain(message => filter.keeps(message))
   best = matches.first_items(options.limit else matches.size)
-  if options.links is some(maildir) { links.fill(maildir.path(), best) }
+  _lock = if options.links is some(maildir) { some(links.fill(maildir.path(), best)) } else { none }
   print_lines(best, clauses, options.show)
   if matches.is_empty() { 1 } else { 0 }
 }

@@ -815,3 +815,54 @@ test "a link that's renamed during a search is still cleared out" with scenarios
     expect result.exit_code == 0 and listing("found") == freight_links()
   })
 }
+
+test "searches into one folder take turns, and it's left with the last one's links" with scenarios {
+  with_mail_to_link(() => {
+    if each(false, true) { _ = search_into("found", "--from bob freight") }
+    operation = each(1..=150)
+    ((first, first_end), paused) = sim.pause_at_file_operation(
+      operation,
+      2s,
+      () => timed_search("freight"),
+      _ => timed_search("invoice"),
+    )
+
+    if operation == 150 { expect paused is none }  // So no operation was left out.
+    (second, second_end) = paused else return
+    expect first == run_command("search freight") and second == run_command("search invoice")
+    expect listing("found")
+      == if first_end > second_end {
+        freight_links()
+      } else {
+        maildir_of(["1.400.d:2,F -> {path_d}"])
+      }
+  })
+}
+
+fn timed_search(word: Str) -> (CommandResult, MonotonicTime) {
+  (run_command("search --links found {word}"), Clock.monotonic())
+}
+
+test "whatever fails, mail is kept, and a line is only printed once its links are there"
+    with scenarios {
+  with_mail_to_link(() => {
+    _ = search_into("found", "invoice")
+    rename("found/cur/1.400.d:2,F", "found/new/1.400.d")
+    mail = whole_disk().filter(((name, _)) => name.starts_with("Mail"))
+    result = simulate(() => run_command("search --links found freight"))
+    power_loss()
+    expect whole_disk().filter(((name, _)) => name.starts_with("Mail")) == mail
+    if result.exit_code == 0 {
+      expect result == run_command("search freight")
+    } else {
+      // The first two are for SIGKILL and SIGTERM.
+      expect result.exit_code is 137 | 143 or (result.exit_code == 2 and result.stderr != "")
+    }
+
+    if result.stdout != "" { expect listing("found") == freight_links() }
+
+    expect search_into("found", "freight").exit_code == 0
+    power_loss()
+    expect listing("found") == freight_links()
+  })
+}

@@ -63,6 +63,15 @@ def check(query, matches):
     assert result.returncode == (0 if expected else 1), result.stderr
 
 
+def check_links(query):
+    command = [PROGRAM, "search", "--index", "index", "--links", "found", query]
+    lines = subprocess.run(command, capture_output=True, check=True).stdout.decode().splitlines()
+    paths = [line.split("\t")[0] for line in lines]
+    assert set(paths) == {path for path, words in counted.items() if query in words}
+    links = {name: os.readlink(f"found/cur/{name}") for name in os.listdir("found/cur")}
+    assert links == {f"{at}.{os.path.basename(path)}": path for at, path in enumerate(paths, 1)}
+
+
 def is_near(words, first, second, distance):
     return first in words and any(
         second in words[max(at - distance, 0) : at] + words[at + 1 : at + 1 + distance]
@@ -90,6 +99,8 @@ deliver(30_001, lines=100_000)
 deliver(30_002, attachment=bytes(50 << 20))
 update()
 check_searches()
+check_links("w0")  # Nearly every message has this word.
+check_links("w2999")
 
 for path in random.sample(sorted(counted), 16_000):
     os.remove(path)

@@ -113,6 +113,18 @@ fn print_matches(folder: Path, arguments: Arguments, options: Search) -> u8 {
   claim never uses files except [search.run, maildirs.folder_name, showing.fields_for, links.fill]
   claim if not options.show { showing.fields_for never called }
 
+  // Only --links writes anything, and only once the search has its answer.
+  claim never uses files except [files.read, links.fill]
+  claim if options.links is none { links.fill never called }
+  claim before links.fill(path, _) {
+    options.links is some(maildir) and path == maildir.path() and search.run returned _
+  }
+
+  // The links are made before any line is printed, and for the same messages.
+  claim before print_lines(printed, _, _) {
+    options.links is none or any links.fill(_, linked) returned _ { linked == printed }
+  }
+
   clauses = query.parse(arguments)
   filter = filter_for(options)
   var matches = search.run(folder, clauses)

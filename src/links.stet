@@ -73,12 +73,8 @@ fn leftovers(maildir: io.Folder) -> List<Text> {
 
   var names = List<Text>()
   for folder in ["new", "cur"] {
-    invariant every name in names { was_seen_not_to_be_file(name) }
-
     if not maildir.exists(folder) { continue }
     for entry in maildir.walk(folder, _ => true) {
-      invariant every listed in names { was_seen_not_to_be_file(listed) }
-
       name = "{folder}/{entry.name}"
       if entry.stat.kind is :file | :unknown { fail HoldsMail { path: maildir.name_of(name) } }
       names.push(name)

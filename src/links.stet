@@ -11,7 +11,7 @@ pub data HoldsMail { path: Text }
 // No other search changes them until the lock that it returns is dropped.
 pub fn fill(path: Path, messages: [Message]) -> io.Lock {
   // No mail is lost: a name is only removed if it was seen to be something other than a file.
-  claim before io.Folder.remove(_, name, _) { was_seen_not_to_be_file(name) }
+  claim before io.Folder.remove(from, name, _) { was_seen_not_to_be_file(from, name) }
   claim never uses files except [
     files.read,
     io.Folder.open_or_create,
@@ -48,9 +48,9 @@ pub fn fill(path: Path, messages: [Message]) -> io.Lock {
   lock
 }
 
-spec fn was_seen_not_to_be_file(name: Str) -> Bool {
-  any io.Folder.walk(_, folder, _, _) returned entries {
-    folder is "cur" | "new" and any entry in entries {
+spec fn was_seen_not_to_be_file(maildir: io.Folder, name: Str) -> Bool {
+  any io.Folder.walk(walked, folder, _, _) returned entries {
+    identical(walked, maildir) and folder is "cur" | "new" and any entry in entries {
       name == "{folder}/{entry.name}" and entry.stat.kind is not :file
     }
   }
@@ -68,7 +68,7 @@ fn clear(maildir: io.Folder) {
 // Returns all that's below cur and new, with each folder before what it holds.
 fn leftovers(maildir: io.Folder) -> List<Text> {
   claim if succeeds {
-    every name in result { was_seen_not_to_be_file(name) }
+    every name in result { was_seen_not_to_be_file(maildir, name) }
   }
 
   var names = List<Text>()
@@ -92,6 +92,8 @@ fn link_name(line_number: Int, target: Str) -> Text {
 
 // `make_symlink` only links to what the program may change, and it may not change mail.
 fn add_link(cur: io.Folder, name: Str, target: Str) {
+  claim FileControl.any_link_in.calls.size <= 1
+  claim never uses files except [FileControl.any_link_in]
   claim if succeeds {
     any FileControl.any_link_in(to, _, at) returned :done {
       to == system.raw_name_bytes(target) and at == system.raw_name_bytes(name)

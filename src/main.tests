@@ -784,11 +784,14 @@ test "a message that was saved among the links isn't cleared out, and nor are th
   })
 }
 
-test "a cur or new that's a link isn't followed" with scenarios {
+test "a cur, new or tmp that's a link isn't followed" with scenarios {
   with_mail_to_link(() => {
-    name = each("cur", "new")
-    make_folder("found")
-    make_link("found/{name}", "../Mail/{name}")
+    name = each("cur", "new", "tmp")
+    for other in ["cur", "new", "tmp"] {
+      if other != name { make_folder("found/{other}") }
+    }
+
+    make_link("found/{name}", "../Mail/cur")
     expect_refusal(
       "search --links found freight",
       "\"found/{name}\": it's a symbolic link, which isn't followed",

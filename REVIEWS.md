@@ -57,3 +57,94 @@ Each of these was seen. Most are limits that README.md or NOTES.md gives.
   while `watch` runs.
 - **Any folder called cur or new is taken for mail.** Watching a tree with `docs/new/a.txt` in it
   makes that file a match.
+
+## 2027-01-07, again, at af6a36f
+
+This looked where the review above didn't. The code is the same, so its bugs are still open.
+
+Nothing was found in these, all with the built program:
+- Denied modes on mail, on folders at and above the named ones, on the index and on `--links`' folder,
+  also while `watch` ran. Named folders that nest, swap or are made again, and 300 at once.
+- 1,280 runs of `update` in which system calls failed (a full disk, a quota, EIO, too many files), and
+  `watch` with a full disk and with no inotify watches left. These were injected with strace.
+- 100,000 searches beside 3,000 runs of `update`.
+- 2,000 queries with narrowing and `--show`, whose lines and order were compared with a separate
+  model, on an index that the first version had begun.
+- Names that aren't UTF-8, extreme file times and arguments, and output that's full or closed.
+
+About 150 more odd messages gave bugs 1 to 4. Not tried: mutt itself, and a disk that's really full.
+
+### Bugs
+
+Each body below is text/plain, and `update` gives no warning for any of them.
+
+1. **A list item that reads "- Original message" loses the rest of the author's text.**
+
+       I attach:
+       - Original message
+       - Bounce report
+
+       Please pay the invoice.
+
+   `search invoice` should find it, by rule 8, since nothing here is a "-----Original Message-----"
+   line. It exits with 1, and so does `search bounce`. The same happens after "Original message -".
+   With `*` for the bullets, it's found.
+2. **An "On … wrote:" line that's wrapped before two closing brackets is counted.**
+
+       Yes.
+
+       On 3 Mar 2024, at 10:00, Bob Lee <bob@ex.org <mailto:bob@ex.org
+       >> wrote:
+       > Ship it?
+
+   `search bob` should exit with 1, by rule 1: the line is wrapped over two lines, and the first has a
+   digit and doesn't end a sentence. It finds the message, and `--show` prints that line as the
+   author's. With `<bob@ex.org` and then `> wrote:`, it's left out.
+3. **An unmarked quote is counted again after a uuencoded file.**
+
+       Yes.
+
+       -----Original Message-----
+       From: Bob
+       Sent: Sunday
+
+       See this.
+       begin 644 a.txt
+       #86)C
+       `
+       end
+       Ship the freight.
+
+   The message has one part, which NOTES.md says is quoted to its end, so `search freight` should exit
+   with 1. It finds it, and `--show` prints `Yes. … Ship the [freight].`, against rule 13.
+4. **A sender whose header is folded with a tab is printed garbled.** With `From: Ann`, and then a
+   line of a tab and `Lee <ann@ex.org>`, the sender should be `Ann Lee <ann@ex.org>`, as it is if the
+   fold has a space. That's valid mail. It's printed with U+FFFD in place of the space.
+5. **A path's C1 control characters are printed as they are.** For a message named `cur/c`, U+009B,
+   `31m`, NOTES.md says that the control character is printed as `?`. The bytes c2 9b are printed,
+   which some terminals take for the start of an escape. In a sender, they're replaced.
+
+### For the owner to decide
+
+Each of these was seen.
+
+- **Ordinary mail can make an update take over 1 GB.** 64 messages, each with 1 MB of CSV rows of
+  random numbers as its body, took 1,282 MB. 2,000 of 32 KB took 1,027 MB. Rule 10 only speaks of one
+  file, but README.md's figures of 270 MB and 800 MB suggest less.
+- **HTML paragraphs have no blank line between them for the quote rules.** In a reply of
+  `<p>From: London</p><p>The budget is 500.</p>` above an `<hr>` and Outlook's heading, all from
+  "From: London" on is lost. As plain text with blank lines, it's found.
+- **A mail folder that's a link is passed over without a word.** With `Mail/.Archive` as a link to a
+  maildir on another disk, `update Mail` indexes none of it, logs nothing about it, and exits with 0.
+- **Naming fewer folders drops the others' mail,** as README.md says. So `update Mail/.Work` undoes
+  the rest of the index, with exit code 0 and only a count in the log.
+- **A deleted message's words can still be read in the index's files,** until its segment is merged.
+- **`--links Mail/cur` is accepted,** and makes cur, new and tmp among the real mail.
+- **More words that can't be found:** "invoice" in "ℹ️Invoice" and "budget" in "1️⃣Budget", whose emoji
+  count as a letter and a digit; "co2" in "CO₂"; "don't" if its apostrophe is U+02BC; and a Korean
+  word with a particle, as "예산" in "예산을".
+- **More bodies that are passed over without a warning:** text/markdown, application/pgp, S/MIME's
+  opaque signed mail, and a text part that isn't the first in a multipart/related. A list's plain
+  footer that's added as the last alternative is indexed in place of the message.
+- **`--from` can't see what's before an unquoted colon.** `From: Acme: Billing <a@ex.org>` is printed
+  as `Billing <a@ex.org>`, so `--from acme` doesn't find it.

@@ -819,6 +819,67 @@ test "a link that's renamed during a search is still cleared out" with scenarios
   })
 }
 
+const only_copy = "From: me@ex.org\n\nMy only copy."
+
+// Leaves a link in cur and one in new, and a folder that holds one and a folder that's empty.
+fn leave_things_to_clear() {
+  _ = search_into("found", "invoice")
+  make_folder("found/cur/box")
+  make_folder("found/cur/empty")
+  for name in ["new/old", "cur/box/old"] { make_link("found/{name}", "Mail/new/300.c") }
+}
+
+// Gives a new file this name, as an editor does, and returns whether something else had it.
+fn save_as(name: Str) -> Bool {
+  was_taken = listing(".").any(entry => entry.cut_text(" -> ").0 == name)
+  make_folder(name.cut_last('/').0)
+  write_file("draft", only_copy)
+  main_host().run_function(() => {
+    _ = io.remove_folder_if_empty(system.any_path(name)) catch e { panic("{e}") }
+  })
+
+  rename("draft", name)
+  was_taken
+}
+
+const most_operations = 260
+
+// Searches into found, and calls `meanwhile` just before this one of the search's file operations.
+fn search_around<T: Copy + Owned>(
+  operation: Int,
+  meanwhile: concurrent fn() -> T,
+) -> (CommandResult, T?) {
+  (result, outcome) = sim.pause_at_file_operation(
+    operation,
+    1m,
+    () => run_command("search --links found freight"),
+    _ => meanwhile(),
+  )
+
+  if operation == most_operations { expect outcome is none }  // So no operation was left out.
+  (result, outcome)
+}
+
+test "a file that arrives during a search is kept, whenever it comes and whatever its name"
+    with scenarios {
+  set_time_limit(120s)
+  with_mail_to_link(() => {
+    leave_things_to_clear()
+    name = each("cur/1.400.d:2,F", "new/old", "cur/box/old", "cur/empty", "cur/3.300.c", "new/9")
+    path = "found/{name}"
+    (result, saved) = search_around(each(1..=most_operations), () => save_as(path))
+    took_a_place = saved else return
+    expect read_file(path) == only_copy
+    if result.exit_code == 0 {
+      // It came too late to be met, so it can't have had the name of anything that was to go.
+      expect not took_a_place or name == "cur/3.300.c"
+      expect result == run_command("search freight")
+    } else {
+      expect result.exit_code == 2 and result.stdout == "" and result.stderr.contains(path)
+    }
+  })
+}
+
 test "searches into one folder take turns, and it's left with the last one's links" with scenarios {
   with_mail_to_link(() => {
     if each(false, true) { _ = search_into("found", "--from bob freight") }

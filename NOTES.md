@@ -1,11 +1,7 @@
 # Notes
 
 ## Open questions about the spec
-- Should `--links` ever clear out a real file? The ticket clears out all that's in FOLDER's cur and
-  new, but `--links ~/Mail` would then delete mail, and so would a search after a message was saved
-  in FOLDER. Rule 7 forbids that. So for now, a FOLDER with a regular file at any depth in its cur or
-  new is refused, and left as it was. That goes for a name with a leading dot too, which may be mail
-  that's being copied.
+None.
 
 ## Rules that must always hold
 1. A search finds the person who said something: no word of a quote that the rules below recognize,
@@ -33,6 +29,7 @@
 16. Once a search with `--links` has exited with 0 or 1, the links in FOLDER's cur and new lead to
     exactly the files that it printed, one each.
 17. A search without `--links` writes nothing.
+18. `--links` never deletes or changes a regular file, whatever else is going on in FOLDER.
 
 ## Other rules
 - A word is a run of letters and digits, so "Ann's" and "e-mail" are two words each. In Chinese,
@@ -130,7 +127,12 @@
   cut would split is a word by the usual rules, so a cut may leave "-mail" of "e-mail".
 - If two of a NEAR's pairs begin and end together, the excerpt shows the one in the query's order.
 - `--links` clears out every link in cur and new, whoever made it, and any pipe or folder there. It
-  leaves the rest of FOLDER alone, with what's in tmp.
+  leaves the rest of FOLDER alone, with what's in tmp, apart from its own tmp/mailsearch-clearing.
+- A regular file at any depth in cur, new or tmp/mailsearch-clearing makes `--links` refuse FOLDER.
+  That goes for a name with a leading dot too, which may be mail that's being copied. One that only
+  arrives once the clearing is over isn't noticed, unless it has a name that's about to be linked.
+- Rule 18 relies on no other program writing to the random names in tmp/mailsearch-clearing, since
+  Linux can't remove a name only if it's still a link's.
 - `--links` makes any missing folders above FOLDER too. It refuses a FOLDER whose cur, new or tmp is
   a link. If it's repeated, its last value is used.
 - A link has its file's real name and path, even where a `?` is printed. If the number makes a name

@@ -1,23 +1,37 @@
 // Makes a maildir of links to a search's matches, for a mail program to open.
+import backoff
 import io
 import system
 import unix { FileControl }
+import uuid
+import ./maildirs
 import ./segment { Message }
 
-// The maildir has this regular file in its cur or new, which clearing them out would destroy.
+// Where a link waits to be removed. It's not tmp itself, whose old files mail programs delete.
+const aside_folder = "tmp/mailsearch-clearing"
+
+// The maildir has this regular file, which clearing it out would destroy.
 pub data HoldsMail { path: Text }
 
 // Makes the maildir if it's missing, and leaves just a link to each message in its cur and new.
 // No other search changes them until the lock that it returns is dropped.
 pub fn fill(path: Path, messages: [Message]) -> io.Lock {
-  // No mail is lost: a name is only removed if it was seen to be something other than a file.
-  claim before io.Folder.remove(from, name, _) { was_seen_not_to_be_file(from, name) }
+  // No mail is lost. Nothing is removed or replaced in cur or new, where a file may arrive at any
+  // moment, but only once it has been moved aside and then seen not to be a file.
+  claim before io.Folder.remove(from, name, _) {
+    is_aside(name) and was_just_seen_not_to_be_file(from, name)
+  }
+
+  claim before io.Folder.rename(_, _, to, _, into) { is_aside(to) and into is none }
   claim never uses files except [
     files.read,
     io.Folder.open_or_create,
     io.Folder.make_folders,
     io.Folder.lock,
+    io.Folder.rename,
+    io.Folder.rename_new,
     io.Folder.remove,
+    io.Folder.remove_folder_if_empty,
     io.Folder.sync,
     add_link,
   ]
@@ -26,6 +40,7 @@ pub fn fill(path: Path, messages: [Message]) -> io.Lock {
   claim before add_link(_, _, _) { last leftovers returned names and names.is_empty() }
   claim if succeeds { last leftovers returned names and names.is_empty() }
   claim before io.Folder.remove(_, _, _) { not add_link called }
+  claim before io.Folder.rename(_, _, _, _, _) { not add_link called }
   claim if succeeds { add_link.calls.size == messages.size }
   claim if succeeds {
     every at, message in messages {
@@ -48,40 +63,98 @@ pub fn fill(path: Path, messages: [Message]) -> io.Lock {
   lock
 }
 
-spec fn was_seen_not_to_be_file(maildir: io.Folder, name: Str) -> Bool {
-  any io.Folder.walk(walked, folder, _, _) returned entries {
-    identical(walked, maildir) and folder is "cur" | "new" and any entry in entries {
-      name == "{folder}/{entry.name}" and entry.stat.kind is not :file
-    }
+spec fn is_aside(name: Str) -> Bool { name.starts_with("tmp/mailsearch-clearing/") }
+
+spec fn was_just_seen_not_to_be_file(maildir: io.Folder, name: Str) -> Bool {
+  last io.Folder.stat(folder, seen) returned some(stat)
+    and identical(folder, maildir)
+    and seen == name
+    and stat.kind is not :file | :unknown
+}
+
+fn clear(maildir: io.Folder) {
+  discard_all(maildir) catch e {
+    _ = maildir.remove_folder_if_empty(aside_folder) catch _ { false }
+    fail e
   }
+
+  _ = maildir.remove_folder_if_empty(aside_folder)
 }
 
 // It looks again until nothing is left, since a mail program may rename a link meanwhile.
-fn clear(maildir: io.Folder) {
+fn discard_all(maildir: io.Folder) {
   loop {
     names = leftovers(maildir)
     if names.is_empty() { return }
-    for name in reverse names { maildir.remove(name, durable: false) }
+    maildir.make_folders(aside_folder)
+    for name in reverse names { discard(maildir, name) }
+    maildir.sync(aside_folder)  // A move isn't durable until both its folders are synced.
   }
 }
 
-// Returns all that's below cur and new, with each folder before what it holds.
+// Returns all that's below cur and new, or that an earlier search left aside, with each folder
+// before what it holds.
 fn leftovers(maildir: io.Folder) -> List<Text> {
-  claim if succeeds {
-    every name in result { was_seen_not_to_be_file(maildir, name) }
-  }
-
   var names = List<Text>()
-  for folder in ["new", "cur"] {
-    if not maildir.exists(folder) { continue }
-    for entry in maildir.walk(folder, _ => true) {
+  for folder in ["new", "cur", aside_folder] {
+    entries = maildir.walk(folder, _ => true) catch io.Error { reason: :missing, .. } { continue }
+    for entry in entries {
       name = "{folder}/{entry.name}"
-      if entry.stat.kind is :file | :unknown { fail HoldsMail { path: maildir.name_of(name) } }
+      if may_be_mail(entry.stat) { fail HoldsMail { path: maildir.name_of(name) } }
       names.push(name)
     }
   }
 
   names
+}
+
+fn may_be_mail(stat: io.Stat) -> Bool { stat.kind is :file | :unknown }
+
+// Removes what has this name now, unless it's a file, or a folder with something in it.
+fn discard(maildir: io.Folder, name: Str) {
+  // Looking again means that a file is hardly ever moved, even for a moment.
+  stat = maildir.stat(name) else return
+  if may_be_mail(stat) { fail HoldsMail { path: maildir.name_of(name) } }
+  if stat.kind is :folder {
+    _ = maildir.remove_folder_if_empty(name, durable: false)
+  } else {
+    discard_link(maildir, name)
+  }
+}
+
+// Linux can't remove a name only if it's still a link's. So whatever has the name is moved to one
+// that no other program knows, and looked at there.
+fn discard_link(maildir: io.Folder, name: Str) {
+  aside = "{aside_folder}/{uuid.v4(Random.bytes(16))}"
+  moved = {
+    // On NFS, `rename_new` takes two steps, and would lose a file that arrived between them.
+    maildir.rename(name, aside, durable: false)
+    maildir.stat(aside)
+  } catch e {
+    if maildirs.means_absent(e) { return }
+    _ = put_back(maildir, aside, name)  // Even a rename that fails may have moved it.
+    fail e
+  }
+
+  stat = moved else return
+  if may_be_mail(stat) {
+    fail HoldsMail { path: maildir.name_of(put_back(maildir, aside, name)) }
+  }
+
+  if stat.kind is :folder {
+    _ = put_back(maildir, aside, name)
+  } else {
+    maildir.remove(aside, durable: false)
+  }
+}
+
+// Returns the name that it's left with, which is `aside` if its own has been taken.
+fn put_back(maildir: io.Folder, aside: Str, name: Str) -> Text {
+  backoff.retry_any_failure(() => {
+    maildir.rename_new(aside, name) catch io.Error { reason: :exists | :missing, .. } {}
+  })
+
+  if maildir.exists(aside) { aside } else { name }
 }
 
 // The file's own name comes last, since a mail program reads the flags from its end.

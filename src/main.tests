@@ -869,7 +869,7 @@ test "a file that arrives during a search is kept, whenever it comes and whateve
     path = "found/{name}"
     (result, saved) = search_around(each(1..=most_operations), () => save_as(path))
     took_a_place = saved else return
-    expect read_file(path) == only_copy
+    expect read_file(path) == only_copy and listing("found/tmp").is_empty()
     if result.exit_code == 0 {
       // It came too late to be met, so it can't have had the name of anything that was to go.
       expect not took_a_place or name == "cur/3.300.c"
@@ -877,6 +877,46 @@ test "a file that arrives during a search is kept, whenever it comes and whateve
     } else {
       expect result.exit_code == 2 and result.stdout == "" and result.stderr.contains(path)
     }
+  })
+}
+
+// Returns the name of each file that `save_as` wrote.
+fn saved_files() -> List<Text> {
+  whole_disk()
+    .filter(((_, bytes)) => bytes is some(held) and held == only_copy.bytes)
+    .map(((name, _)) => copy name)
+}
+
+type Fault = failed_call | power_loss
+
+test "a file that arrives keeps its name if a call then fails, and isn't lost if the power does"
+    with scenarios {
+  set_time_limit(120s)
+  with_mail_to_link(() => {
+    _ = search_into("found", "invoice")
+    path = "found/cur/1.400.d:2,F"
+    (_, fault) = search_around(each(1..=most_operations), () => {
+      if not save_as(path) { return none }
+      (fault, steps) = (each(Fault.all), each(0..16))
+      main_host().edit_disk(disk => match fault {
+        :failed_call => disk.failing_calls = [steps]
+        :power_loss => disk.power_loss_after = steps
+      })
+
+      some(fault)
+    })
+
+    some(some(kind)) = fault else return
+    main_host().edit_disk(disk => {
+      disk.failing_calls = []
+      disk.power_loss_after = -1
+    })
+
+    // If the power fails during a move, the file may be left with either name, or with both.
+    if kind is :power_loss { power_loss() } else { expect saved_files() == [path] }
+    left = saved_files()
+    expect run_command("search --links found freight") == refusal(holds_mail(left[0]))
+    expect saved_files() == left
   })
 }
 

@@ -784,6 +784,26 @@ test "a message that was saved among the links isn't cleared out, and nor are th
   })
 }
 
+const is_no_maildir = "is a cur or new folder, which is for mail, so give --links another"
+
+test "a maildir of links isn't made among the mail" with scenarios {
+  scenarios.run(
+    main,
+    autostart: false,
+    settings: ["HOME=home"],
+    files: [("Mail/cur/1", "\nzebra")],
+    () => {
+      _ = run_command("update Mail")
+      make_link("link", "Mail/cur")
+      for folder in ["Mail/cur", "link", "Mail/new"] {
+        expect_refusal("search --links {folder} zebra", "{folder} {is_no_maildir}")
+      }
+
+      expect search_into("new/found", "zebra").exit_code == 0
+    },
+  )
+}
+
 test "a cur, new or tmp that's a link isn't followed" with scenarios {
   with_mail_to_link(() => {
     name = each("cur", "new", "tmp")

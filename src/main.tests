@@ -804,6 +804,19 @@ test "a maildir of links isn't made among the mail" with scenarios {
   )
 }
 
+test "--links refuses a folder exactly if it's a cur or a new, however it's reached"
+    with scenarios {
+  with_index(() => {
+    name = each("cur", "new", "renew", "cur.d", "new/found")
+    path = each(Route.all).to(name) + each("", "/", "/./")
+    if name is "cur" | "new" {
+      expect_refusal("search --links {path} freight", "{path} {is_no_maildir}")
+    } else {
+      expect search_into(path, "freight").exit_code == 0
+    }
+  })
+}
+
 test "a cur, new or tmp that's a link isn't followed" with scenarios {
   with_mail_to_link(() => {
     name = each("cur", "new", "tmp")

@@ -18,7 +18,8 @@ None.
 9. An older index that has caught up answers as a fresh one does.
 10. However large one file is, it can't make an update or `--show` take 1 GB of memory, or keep
     other mail from being found. A file that's built to exhaust memory may be skipped.
-11. No index file is ever written directly in a folder called cur or new.
+11. No index file, and no maildir's cur, new or tmp, is ever made directly in a folder called cur or
+    new.
 12. Making an index changes no file of mine, and no error advises removing a folder that holds
     anything but an index's files.
 13. An excerpt shows only counted text of the very message on its line, never a word of a quote, and

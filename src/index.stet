@@ -7,6 +7,7 @@ import server/wal
 import ./catalog { Catalog, Change, Files }
 import ./draft { Draft }
 import ./location { log_name }
+import ./maildirs
 import ./manifest { Manifest, NewSegment, Place, SegmentNumber, Update }
 import ./merging { FanIn }
 import ./segment
@@ -38,7 +39,7 @@ pub unique type Index {
 
 // Creates the index if the folder is missing or empty.
 pub fn Index.open(path: Path) -> Index {
-  if location.is_for_mail(path) { fail AmongMail {} }
+  if maildirs.is_for_mail(path) { fail AmongMail {} }
   io.make_private_folders(path)
   folder = io.Folder.open_to_edit(path)
   lock = folder.lock(0s) catch io.Error { reason: :busy, .. } { fail Busy {} }

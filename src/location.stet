@@ -3,17 +3,9 @@ import crc
 import error
 import io
 import server/wal
-import ./maildirs
 import ./segment
 
 pub const log_name = "log"
-
-// Whether its files would be taken for messages, once links are followed. It needn't exist yet.
-pub fn is_for_mail(path: Path) -> Bool {
-  resolved = io.real_path(path) catch io.Error { reason: :missing, .. } { path.display() }
-  names = resolved.split('/').filter(name => name is not "" | ".")
-  names.last() is some(name) and maildirs.is_message_folder(name)
-}
 
 pub type Holding =
   | nothing  // or only the start of an index, whose making was cut short

@@ -51,6 +51,13 @@ pub fn Root.name_of(self, below: Str) -> Text {
 // A maildir keeps its messages in cur/ and new/. Those in tmp/ are still being delivered.
 pub fn is_message_folder(name: Str) -> Bool { name is "cur" | "new" }
 
+// Whether its files would be taken for messages, once links are followed. It needn't exist yet.
+pub fn is_for_mail(path: Path) -> Bool {
+  resolved = io.real_path(path) catch io.Error { reason: :missing, .. } { path.display() }
+  names = resolved.split('/').filter(name => name is not "" | ".")
+  names.last() is some(name) and is_message_folder(name)
+}
+
 pub fn is_message(path: Str) -> Bool {
   (folder, some(name)) = path.cut_last('/') else return false
   folder.cut_last('/') is (_, some(folder_name))

@@ -194,6 +194,8 @@ fn main() -> u8 {
         "mailsearch: {folder} is a cur or new folder, which is for mail, so give --index another"
       Occupied(_) =>
         "mailsearch: {folder} has no index and isn't empty, so give --index an empty folder"
+      links.AmongMail(e) =>
+        "mailsearch: {e.path} is a cur or new folder, which is for mail, so give --links another"
       HoldsMail(held) =>
         "mailsearch: {held.path} may be mail, so move it or give --links another folder"
       error.Error(e) => "mailsearch: {e.detail()}"

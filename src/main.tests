@@ -810,7 +810,7 @@ test "--links refuses a folder exactly if it's a cur or a new, however it's reac
     name = each("cur", "new", "renew", "cur.d", "new/found")
     path = each(Route.all).to(name) + each("", "/", "/./")
     if name is "cur" | "new" {
-      expect_refusal("search --links {path} freight", "{path} {is_no_maildir}")
+      expect_refusal("search --links {path} freight", "{path.trim_suffix("./")} {is_no_maildir}")
     } else {
       expect search_into(path, "freight").exit_code == 0
     }

@@ -324,3 +324,20 @@ test "HTML that's in UTF-8 is read as that, whatever its <meta> says" {
   label = each(Charset.all).label
   expect counted_html("<meta charset={label}>東京 \u{1b} café") == "東 京 cafe"
 }
+
+test "a list item that reads Original message doesn't lose the rest of the text" {
+  for (line, is_heading) in [
+    ("- Original message", false),
+    ("Original message -", false),
+    ("-original message-", true),
+    ("-----Original Message-----", true),
+  ] {
+    body = "I attach:\n{line}\n- Bounce report\n\nPlease pay the invoice."
+    expect counted("\n{body}")
+      == if is_heading {
+        "i attach"
+      } else {
+        "i attach original message bounce report please pay the invoice"
+      }
+  }
+}

@@ -189,6 +189,31 @@ test "every arrangement below an Original Message line is read as the model says
   check_every_body([:original_message, :wrote(each_wrote()), :prose, :blank, :marked], 4)
 }
 
+type Edge = List<Mark> where it.size <= 3
+
+table Mark | text: Str {
+  hyphen   | "-"
+  space    | " "
+  tab      | "\t"
+}
+
+test "the words Original Message only quote what's below if there's a hyphen on both sides" (
+  left: Edge,
+  right: Edge,
+) {
+  line = [left, right].map(edge => edge.map(mark => mark.text).join("")).join("Original message")
+  expected: List<Text> = if left.has(:hyphen) and right.has(:hyphen) {
+    ["above"]
+  } else {
+    ["above", "original", "message", "below"]
+  }
+
+  for (kind, line_break) in [("plain", "\n"), ("html", "<br>")] {
+    body = "above{line_break}{line}{line_break}below"
+    expect mail.decode("Content-Type: text/{kind}\n\n{body}").words == expected
+  }
+}
+
 type Count = Int where 0 <= it <= 3
 
 data MarkedQuote { has_original_message: Bool, wrote: Wrote?, gap: Count, more_lines: Count }

@@ -47,8 +47,9 @@ None.
 - An "On … wrote:" line may be wrapped over three lines, if the first has a digit and doesn't end a
   sentence. Only the English wording is known. So one that's wrapped after "a.m." is counted, and
   "On 5 May we ship" is left out, with the line after it, if "Ann wrote:" and a quote come next.
-- A "-----Original Message-----" line is left out. It quotes the rest of its part, unless the next
-  thing below it is a marked line, passing over blank lines and one "On … wrote:" line.
+- An "Original Message" line with one or more hyphens on both sides is left out. It quotes the rest
+  of its part, unless the next thing below it is a marked line, passing over blank lines and one
+  "On … wrote:" line.
 - A part is quoted to its end from a "From:" line that's directly above a "Sent:" line.
 - It's also quoted to its end from a "From:" line that has "Sent:" or "Date:", then "To:", then
   "Subject:" lines below it, before any blank line. Other lines may come between them. Spaces and

@@ -99,8 +99,11 @@ spec fn heads_unmarked_text(lines: [Str], start: Int) -> Bool {
     and every at in start + wording_size(lines[start..])..lines.size { not is_quoted(lines[at]) }
 }
 
+// With a hyphen on just one side, it may be an item in the author's own list.
 fn is_original_message(line: Str) -> Bool {
-  line.trim_chars(rule_chars).equals_no_case_ascii("original message") and line.has('-')
+  line.trim_chars(rule_chars).equals_no_case_ascii("original message")
+    and line.trim().starts_with("-")
+    and line.trim().ends_with("-")
 }
 
 // Whether a marked line comes first, apart from blank lines and one "On … wrote:" line.

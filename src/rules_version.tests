@@ -11,13 +11,14 @@ table recorded_answers(version: Int) -> Str {
   2    => "793e9bb0cd8e58ae"
   3    => "edc5080b8325313a"
   4    => "8b31cd4d8cb8cce8"
+  5    => "a725f3ccfb28bbed"
   else => "this version has no row yet"
 }
 
 // No sample can show a rule that's yet to be written, so any edit to the rules' code fails a test.
 // If it gives some file a different answer, raise `rules_version`, and add such a file below. In
 // either case, then put the new digest here.
-const recorded_code = "8087257cb434a50a"
+const recorded_code = "06b936c3b89588e3"
 
 const mail_code: [u8] = embed "mail.stet"
 const html_text_code: [u8] = embed "html_text.stet"
@@ -88,6 +89,7 @@ const bodies: List<Text> = [
   "Yes.\nOn 4 Jan 2027, at 09:00, Ann\nLee wrote:\n[...]\n> marked\nNo.",
   "On Monday the auditor wrote:\nall is well\nAm Montag schrieb Ann:\n> Ja",
   "Yes.\n-----Original Message-----\nUnmarked",
+  "Yes.\n- Original message\nOriginal message -\nMine",
   "Yes.\n*From:* Ann\n*Sent:* Monday\nUnmarked",
   "Ann's e-mail: Straße, ﬁnal ca\u{ad}fé, 3.14 予算 fre \night na=C3=AFve bro=\nken",
   "<title>T</title><p>fr<b>eight</b><td>caf&eacute;<blockquote>theirs</blockquote><pre>a\n> b</pre>",

@@ -1,4 +1,5 @@
 import ./quotes
+import ./samples
 import ./words
 
 fn counted(source: Str) -> Text {
@@ -111,4 +112,19 @@ test "nothing inside an element that isn't shown is counted, or changes what fol
     expect (name, counted("before <{name.upper_ascii()} id=a>{inside}</{name}> after"))
       == (name, "before after")
   }
+}
+
+test "a footnote's mark is a word of its own, but the end of 21st isn't" {
+  expect counted(samples.footnoted_html)
+    == "your cashback 1 comes on the 21st 1 terms apply to co2 invoices"
+}
+
+test "a picture, a flex box, a grid and a float all keep words apart" {
+  children = "<span>Invoice</span><span>over<b>due</b></span>"
+  source = each<Text>(
+    `<div>Invoice<img alt="x" src="cid:a" width=20>overdue</div>`,
+    "<div style='display:{each("flex", "grid", "inline-flex")};justify-content:space-between'>{children}</div>",
+    `<div><span style="float:left">Invoice</span><span style="float:right">overdue</span></div>`,
+  )
+  expect counted(source) == "invoice overdue"
 }

@@ -5,6 +5,7 @@ import server/scenarios {
   CommandResult, check_all_or_nothing, check_concurrent, main_host, power_loss, read_file,
   read_file_bytes, remove_file, run_command, write_file,
 }
+import ./samples
 
 const budget = """
   From: Ann Lee <ann@example.com>
@@ -532,6 +533,15 @@ test "an excerpt marks the query's first phrase, or each side of its first NEAR"
     ]
     expect excerpts("'budget see'") == ["Freight [budget … See] you at the café."]
     expect excerpts("cafe freight") == ["See you at the [café]."]
+  })
+}
+
+test "an excerpt has a space where HTML keeps two words apart" with scenarios {
+  with_mail(() => {
+    write_file("mail/new/3", "Content-Type: text/html\n\n{samples.footnoted_html}")
+    _ = run_command("update mail")
+    expect excerpts("cashback")
+      == ["Your [cashback] 1 comes on the 21st. 1 Terms apply to CO2 invoices."]
   })
 }
 

@@ -26,6 +26,9 @@ pub const outlook_reply = """
   The quarterly freight budget is ready.
   """
 
+pub const footnoted_html = "<p>Your cashback<sup>1</sup> comes on the 21<sup>st</sup>.</p>"
+  + "<p><sup>1</sup>Terms apply to CO<sub>2</sub> <b>in</b>voices.</p>"
+
 pub const proton_reply = """
   ------- Original Message -------
   On Monday, June 3rd, 2024 at 10:02, Ann Lee <ann@example.org> wrote:

@@ -128,3 +128,96 @@ test "a picture, a flex box, a grid and a float all keep words apart" {
   )
   expect counted(source) == "invoice overdue"
 }
+
+table Character | text: Str {
+  letter        | "a"
+  wide_letter   | "я"
+  digit         | "1"
+  stop          | "."
+  space         | " "
+  soft_hyphen   | "\u{ad}"
+  accent        | "\u{301}"
+  ideograph     | "東"
+}
+
+// The model is told what each element does: "|" is an edge that stands as a space, and "^" is one
+// that does unless it's between a digit and a letter.
+table Inline   | tag: Str | style: Str              | start: Str | end: Str | child_edge: Str {
+  plain        | "span"   | ""                      | ""         | ""       | ""
+  lowered      | "sub"    | ""                      | ""         | ""       | ""
+  boxed        | "span"   | "display: inline-block" | ""         | ""       | ""
+  padded       | "b"      | "padding: 4px"          | ""         | ""       | ""
+  raised       | "sup"    | ""                      | "^"        | "|"      | ""
+  floated      | "span"   | "float: left"           | "|"        | "|"      | ""
+  floated_mark | "sup"    | "float: right"          | "|"        | "|"      | ""
+  flex_box     | "span"   | "display: inline-flex"  | ""         | ""       | "|"
+  grid         | "b"      | "display: inline-grid"  | ""         | ""       | "|"
+}
+
+type Node =
+  | text(Character)
+  | picture
+  | word_break
+  | comment
+  | stray_end
+  | element(Inline, List<Node>)
+
+fn Node.source(self) -> Text {
+  match self {
+    :text(character) => character.text
+    :picture => "<img src=a>"
+    :word_break => "<wbr>"
+    :comment => "<!-- -->"
+    :stray_end => "</i>"
+    :element(kind, inner) =>
+      "<{kind.tag} style='{kind.style}'>{inner.map(node => node.source()).join("")}</{kind.tag}>"
+  }
+}
+
+fn Node.marked(self, edge: Str) -> Text {
+  match self {
+    :text(character) => character.text
+    :picture => "|"
+    :word_break => edge
+    :comment | :stray_end => ""
+    :element(kind, inner) => {
+      inside = inner.map(node => node.marked(kind.child_edge)).join("")
+      "{edge}{kind.start}{inside}{kind.end}{edge}"
+    }
+  }
+}
+
+fn without(text: Str, pieces: [Str]) -> Text {
+  var rest = copy text
+  for piece in pieces { rest = rest.replace(piece, "") }
+  rest
+}
+
+fn check_against_model(nodes: [Node]) {
+  marked = nodes.map(node => node.marked("")).join("")
+  var spaced = without(marked, ["\u{ad}", "\u{301}"])
+  while spaced.contains("^^") { spaced = spaced.replace("^^", "^") }
+  spaced = spaced.replace("1^a", "1a").replace("1^я", "1я").replace("^", " ").replace("|", " ")
+  text = to_plain(nodes.map(node => node.source()).join(""))
+  expect (marked, words.split(text)) == (marked, words.split(spaced))
+
+  // Nothing is added but one space for each word that would otherwise be lost.
+  joined = without(marked, ["^", "|"])
+  expect without(text, [" "]) == without(joined, [" "])
+  expect text.size - joined.size == words.split(text).size - words.split(joined).size
+}
+
+test "words are kept apart at just the edges that the model says" (nodes: List<Node>) {
+  check_against_model(nodes)
+}
+
+// Drawn nodes seldom have a word on both sides of an edge.
+test "every element, in every other, keeps apart the characters that the model says" {
+  (outer, inner) = (each(Inline.all), each(Inline.all))
+  for before in Character.all {
+    for after in Character.all {
+      pair: List<Node> = [:text(before), :element(inner, [:text(after), :text(:letter)])]
+      check_against_model([:text(:digit), :element(outer, pair + pair), :text(:letter)])
+    }
+  }
+}

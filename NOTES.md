@@ -67,6 +67,12 @@ None.
   in the charset that its `<meta>` names.
 - An element's own `style` can make it a block, or keep its line breaks. Style sheets are ignored, and
   text that a style hides is counted.
+- An `<img>`, or an edge of a float, of a child of a flex box or a grid, or of a `<sup>`, only stands
+  as a space between two letters or digits that would be one word. So an excerpt has none in
+  `note.<sup>1</sup>`. It never ends a line for the quote rules.
+- Inline flex boxes and grids count too, and so do older spellings such as `-ms-flexbox`.
+- For those edges, an element ends at its end tag or that of an element around it, and a `<p>` also
+  where a block begins. A stray end tag is no edge. Only the innermost 100,000 open elements are known.
 - An HTML part and a plain one that isn't its alternative, such as a list's footer, are both indexed.
 - A blank plain part counts as none. Attachments and attached messages aren't indexed.
 - The body of a multipart whose boundary never appears isn't counted, and the message is logged.

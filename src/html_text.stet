@@ -3,6 +3,8 @@
 import html
 import system
 import html/appearance
+import ./html_gaps { Gap, OpenElements }
+import ./words
 
 // Tracks whether the text is inside an element of some kind, such as a quote.
 type Enclosure { name: Text = "", depth: Int = 0 }
@@ -39,9 +41,11 @@ type Page {
   preformatted: Enclosure = Enclosure {},
   // By name, whether each open element is styled as one, from the first that is.
   are_blocks: Map<Text, List<Bool>> = Map(),
+  elements: OpenElements = OpenElements(),
+  gap: Gap = :nothing,  // what has come since the text's last character
 }
 
-fn Page.enter(edit self, tag: html.Tag) {
+fn Page.enter(edit self, take tag: html.Tag) {
   style = appearance.read_style(tag.get("style") else "", none)
   is_block = style.is_block or style.is_cell
   @quote.enter(tag.name, is_quote(tag))
@@ -58,9 +62,12 @@ fn Page.enter(edit self, tag: html.Tag) {
   } else if is_block or appearance.separates_words(tag.name) {
     @end_block()
   }
+
+  @gap = @gap.with_next(@elements.enter(tag))
 }
 
 fn Page.leave(edit self, name: Str) {
+  @gap = @gap.with_next(@elements.leave(name))
   @quote.leave(name)
   @unseen.leave(name)
   @preformatted.leave(name)
@@ -84,14 +91,25 @@ fn Page.add(edit self, text: Str) {
   enough = @room + max_char_bytes
   if not @preformatted.is_open() {
     shown = if @text.ends_with("\n") { text.trim_start() } else { text }
-    @text.add(shown.first_bytes(enough).replace("\n", " "))
+    @add_to_line(shown.first_bytes(enough).replace("\n", " "))
     return
   }
 
   for index, line in text.first_bytes(enough).split('\n').list() {
     if index > 0 { @start_line() }
-    @text.add(line)
+    @add_to_line(line)
   }
+}
+
+// A gap only becomes a space if the words on its two sides would otherwise be one.
+fn Page.add_to_line(edit self, text: Str) {
+  if @gap is :nothing { return @text.add(text) }
+  rest = words.skip_attached(text)
+  @text.add(text[..text.size - rest.size])
+  next = rest.chars.first() else return
+  gap = replace(edit @gap, :nothing)
+  if words.last_joined_by(@text, next) is some(last) and gap.parts(last, next) { @text.push(' ') }
+  @text.add(rest)
 }
 
 // It may leave out what comes after the first character that doesn't fit in `room`.
@@ -99,7 +117,7 @@ pub fn to_plain(source: Str, room: Size = system.no_limit) -> Text {
   var page = Page { room }
   for token in html.tokenizer(source) {
     if page.text.size > room { break }
-    match token {
+    match take token {
       :start(tag) => page.enter(tag)
       :end(name) => page.leave(name)
       :text(text) => page.add(text)

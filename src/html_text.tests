@@ -221,3 +221,53 @@ test "every element, in every other, keeps apart the characters that the model s
     }
   }
 }
+
+test "a style is read as a browser reads it" {
+  for style in [
+    "FLOAT : Right !important",
+    "color: red; float: inline-end;",
+    "/* a */float:left",
+    "float: none; float: left",
+    "float: left ! important; float: none",
+  ] {
+    expect (style, counted("a<span style='{style}'>b</span>c")) == (style, "a b c")
+  }
+
+  for style in [
+    "float: none",
+    "float: left; float: none",
+    "mso-float: left",
+    "/* float: left */",
+    "margin-left: 2px",
+    "position: absolute",
+    `font-family: "a;float:left;"`,
+  ] {
+    expect (style, counted("a<span style='{style}'>b</span>c")) == (style, "abc")
+  }
+
+  for value in ["Flex", "inline flex", "block grid", "-webkit-flex", "-ms-flexbox", "-webkit-box"] {
+    expect (value, counted("<p style='display: {value}'>a<b>b</b>c")) == (value, "a b c")
+  }
+
+  for value in ["table", "table-row", "flex; display: block", "block; flex: 1; grid-area: grid"] {
+    expect (value, counted("<p style='display: {value}'>a<b>b</b>c")) == (value, "abc")
+  }
+}
+
+test "an element that has no end tag ends where a browser ends it" {
+  flex = "style='display: flex'"
+  expect counted("<b>a<sup>1</b>b</sup>c") == "a 1 bc"
+  expect counted("<a><span style='float: left'>a</a>b<i>c</i>") == "a bc"
+  expect counted("<table><td><div {flex}>a<b>b</table>c<b>d</b>") == "a b cd"
+  expect counted("<p {flex}>a<b>b</b><p>c</p>d<b>e</b>") == "a b c de"
+  expect counted("<div {flex}><p>a<p>b</p><b>c</b><b>d</b></div>") == "a b c d"
+  expect counted("<ul><li {flex}>a<b>b</b><li>c<b>d</b></ul>e<b>f</b>") == "a b cd ef"
+  expect counted("<div {flex}><svg/><input>a<b>b</b></div>") == "a b"
+}
+
+test "words are kept apart in preformatted text, and after any number of unclosed tags" {
+  before =
+    each<Text>("<pre>", "<i></b>" + "<font>".repeat(100_001) + "</font>".repeat(each(0, 100_001)))
+  expect counted("{before}a<sup>1\nb</sup>c<span style='display: inline-flex'><b>d</b>e")
+    == "a 1 b c d e"
+}

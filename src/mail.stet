@@ -8,7 +8,7 @@ import ./words
 // Raise this whenever `decode` would give some file a different answer, as after a change to the
 // quote rules or to what a word is. Mail that's already in an index is then read again.
 // rules_version.tests fails at any such change, as a reminder.
-pub const rules_version = 5
+pub const rules_version = 6
 
 // Only this much of a file is read, as if it ended there.
 pub const max_file_bytes = 64 << 20

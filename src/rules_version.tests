@@ -12,15 +12,17 @@ table recorded_answers(version: Int) -> Str {
   3    => "edc5080b8325313a"
   4    => "8b31cd4d8cb8cce8"
   5    => "a725f3ccfb28bbed"
+  6    => "3184290b1dd44099"
   else => "this version has no row yet"
 }
 
 // No sample can show a rule that's yet to be written, so any edit to the rules' code fails a test.
 // If it gives some file a different answer, raise `rules_version`, and add such a file below. In
 // either case, then put the new digest here.
-const recorded_code = "06b936c3b89588e3"
+const recorded_code = "2e2605c2dfa3b4f7"
 
 const mail_code: [u8] = embed "mail.stet"
+const html_gaps_code: [u8] = embed "html_gaps.stet"
 const html_text_code: [u8] = embed "html_text.stet"
 const quotes_code: [u8] = embed "quotes.stet"
 const words_code: [u8] = embed "words.stet"
@@ -29,7 +31,7 @@ fn digest(pieces: [Text]) -> Text { codec.hex(sha256.sha256(pieces.join("\n"))[.
 
 // Returns the lines of the modules that make up the rules, apart from comments and blank lines.
 fn code_lines() -> List<Text> {
-  code = concat([mail_code, html_text_code, quotes_code, words_code]).utf8_lossy()
+  code = concat([mail_code, html_gaps_code, html_text_code, quotes_code, words_code]).utf8_lossy()
   code.lines()
     .map(line => copy line.trim())
     .filter(line => not line.is_empty() and not line.starts_with("//"))
@@ -45,7 +47,8 @@ test "the rules use no module whose edits would go unnoticed" {
   })
 
   expect own_modules.all(
-    line => line is "import ./html_text" | "import ./quotes" | "import ./words"
+    line => line is "import ./html_gaps \{ Gap, OpenElements }" | "import ./html_text"
+      | "import ./quotes" | "import ./words"
   )
 }
 
@@ -98,6 +101,7 @@ const bodies: List<Text> = [
   "<meta charset=iso-2022-jp>\u{1b}$BEl5~\u{1b}(B",
   "bWluZQ0+IHRoZWlycwo=",
   "<p style='white-space: pre-wrap'>a\n> b</p>c<a style='display: block'>d</a>e",
+  "a<sup>1</sup>b 2<sup>nd</sup> c<img>d<a style='float: left'>e</a><p style='display: flex'>f<a>g",
   parts.replace("\nplain\n", "\n\u{200e}\n"),
   "Yes.\n\u{200f}> marked\n\u{feff}On\u{a0}Monday, Ann <ann@example.org> wrote:\nUnmarked",
 ]

@@ -70,6 +70,26 @@ pub fn spans(text: Str) -> List<Span> {
 // Whether `split` would find a word. It stops at the first, however long the text is.
 pub fn has_any(text: Str) -> Bool { text.chars.any(c => role(c) is :joins | :alone) }
 
+// Returns the text without any accents and invisible characters at its start.
+pub fn skip_attached(text: Str) -> Str {
+  for (at, c) in unicode.char_indices(text) {
+    if role(c) is not :attaches | :invisible { return text[at..] }
+  }
+
+  ""
+}
+
+// If `next` would go on with a word at the text's end, returns that word's last letter or digit.
+pub fn last_joined_by(text: Str, next: Char) -> Char? {
+  if role(next) is not :joins { return none }
+  var rest = text
+  loop {
+    last = try rest.next_back()
+    if role(last) is :joins { return last }
+    if role(last) is :alone | :separates { return none }
+  }
+}
+
 // Returns the text's first `max_bytes`, without a word that goes on past them. An accent or an
 // invisible character is taken as part of the word before it.
 pub fn cut_to(text: Str, max_bytes: Size) -> Str {

@@ -142,6 +142,7 @@ for head, make in [
     (HTML, lambda: [repeated(WIDE)]),
     (HTML, lambda: [b"<blockquote><pre>", repeated(b"\n")]),
     (HTML, lambda: numbered(b"<a%s>")),
+    (HTML, lambda: [b"<sup>" * 1_000_000, repeated(b"</a>")]),
 ]:
     assert limited(check_beside_other_mail([head, b"alpha\n", *make()])) == ["cur/large"]
     assert found("alpha") == ["cur/large"]

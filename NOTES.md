@@ -31,6 +31,8 @@ None.
     exactly the files that it printed, one each.
 17. A search without `--links` writes nothing.
 18. `--links` never deletes or changes a regular file, whatever else is going on in FOLDER.
+19. However many different words my messages have, they can't make `update` or `watch` take 1 GB of
+    memory.
 
 ## Other rules
 - A word is a run of letters and digits, so "Ann's" and "e-mail" are two words each. In Chinese,
@@ -110,6 +112,8 @@ None.
 - Once there's an index, it removes any file that's named like a segment, such as segment-1, and
   that it doesn't use.
 - A control character in a path is printed as `?`.
+- A segment whose directory and largest page of words come to over 16 MiB isn't merged with others,
+  which keeps rule 19. So mail with millions of repeats of one word leaves more files in the index.
 - A removed message's words stay in the index's files, unseen, until its segment is next merged.
 - `watch` waits 0.1 s for a burst of changes to settle. It tries again after a minute if the disk is
   full, or a file couldn't be read for a reason other than its mode. Any other failure of the index

@@ -43,6 +43,7 @@ pub fn prepare(path: Str, stamp: Stamp, mail: Mail) -> Prepared {
 pub type Draft {
   pub readonly messages: Map<Text, Message> = Map(),  // by path, in the order of their slots
   words: Words = Map(),
+  added_bytes: Int = 0,  // of each message's words and their positions
   pub readonly texts: ProofOnly<List<List<Text>>> = proof_only([]),  // by slot
 }
   claim every path, message in @messages { message.path == path }
@@ -63,6 +64,12 @@ spec fn stored_for(words: Words, word: Text) -> [Stored] {
 
 pub fn Draft.new() -> Draft { Draft {} }
 
+// What a word takes apart from its bytes, in the map and in the list that's sorted to write it.
+const overhead_per_word = 160
+
+// Returns roughly how many bytes of memory it takes to hold and write.
+pub fn Draft.memory(self) -> Int { @words.size * overhead_per_word + 2 * @added_bytes }
+
 pub fn Draft.add(edit self, prepared: Prepared) {
   require not @messages.has(prepared.message.path)
   claim @texts == old @texts + [prepared.text]
@@ -75,6 +82,7 @@ pub fn Draft.add(edit self, prepared: Prepared) {
   slot = @messages.size
   @messages[prepared.message.path] = prepared.message
   add_postings(edit @words, slot, prepared.packed)
+  @added_bytes += prepared.packed.sum(((word, packed)) => word.size + packed.size)
   @texts = proof_only(@texts + [prepared.text])
 }
 

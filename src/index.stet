@@ -94,12 +94,16 @@ pub fn Index.update(edit self, draft: Draft, gone: [Text]) {
 }
 
 // Merges segments until there are few, and removes the old ones. No search's answer changes.
-pub fn Index.compact(edit self, fan_in: FanIn = 8) {
+pub fn Index.compact(
+  edit self,
+  fan_in: FanIn = 8,
+  max_input_bytes: Int = merging.max_bytes_per_input,
+) {
   claim has_same_files(@catalog.files, old @catalog.files)
 
   loop {
     @remove_unused_files()
-    @merge(merging.choose(@catalog.manifest, fan_in) else return)
+    @merge(merging.choose(@folder, @catalog.manifest, fan_in, max_input_bytes) else return)
   }
 }
 

@@ -97,6 +97,22 @@ test "many small updates leave few segments, and the same postings" {
   expect index.postings_of("w9") == ["09 [1]"]
 }
 
+test "a segment that's too much for a merge to hold is left alone, until it's half removed" {
+  long = "a".repeat(20_000)
+  bulky = each("0 ".repeat(50_000), "{long}1 {long}2 {long}3")
+  var index = Index.open("index")
+  for (name, body) in [("a", bulky), ("b", "one"), ("c", "two")] {
+    index.update(draft_of([(name, "\nword {body}"), ("{name}2", "")]), [])
+  }
+
+  index.compact(2, max_input_bytes: 40_000)
+  expect segment_files() == ["segment-0", "segment-3"]
+  index.update(Draft(), ["a2"])
+  index.compact(2, max_input_bytes: 40_000)
+  expect segment_files() == ["segment-3", "segment-4"]
+  expect index.postings_of("word") == ["a [0]", "b [0]", "c [0]"]
+}
+
 test "a merge keeps the words of every page, and drops those of removed messages" {
   odd = List.filled_by(4000, n => "w{2 * n + 1}").join(" ")
   every_third = List.filled_by(4000, n => "w{3 * n}").join(" ")

@@ -10,12 +10,15 @@ import ./mail
 import ./maildirs { MailFile, Survey }
 import ./segment { Stamp }
 
-// A batch is held in memory, and applied as one update. So its size limits both the memory that's
-// needed and the work that a crash wastes.
+// A batch is applied as one update, so its size limits the work that a crash wastes.
 const batch_bytes = 64 << 20
 const overhead_per_file = 1 << 10
 
-const files_per_round = 512  // how many the cores share out at a time
+// Text whose words are all different takes some 50 times its size in memory. So a batch ends early
+// once its draft has taken this much, and the cores only share out a little of it at a time.
+const draft_memory = 256 << 20
+const round_bytes = 8 << 20
+const files_per_round = 512
 
 // One file mustn't make an update take 1 GB. This fits any text within the limits on size, and
 // leaves room for the rest of a batch. Only a file that's built to swell, as by millions of
@@ -35,7 +38,12 @@ fn Skipped.add(edit self, e: io.Error) {
   if e.reason is not :denied { @is_worth_retrying = true }  // A change of mode is reported anyway.
 }
 
-pub fn apply(edit index: Index, survey: Survey, max_batch_bytes: Int = batch_bytes) -> Skipped {
+pub fn apply(
+  edit index: Index,
+  survey: Survey,
+  max_batch_bytes: Int = batch_bytes,
+  max_draft_memory: Size = draft_memory,
+) -> Skipped {
   // A file that the survey found to be gone has left the index.
   claim if succeeds {
     every name in survey.gone(old index.catalog.files) { not index.catalog.files.has(name) }
@@ -78,8 +86,13 @@ pub fn apply(edit index: Index, survey: Survey, max_batch_bytes: Int = batch_byt
         or index.catalog.files.get(name)?.stamp == known.stamp
     }
 
-    batch = first_batch(stale[done..], max_batch_bytes)
-    gathered = read_batch(batch, edit skipped)
+    offered = first_files(stale[done..], max_batch_bytes)
+    (gathered, count) = read_batch(offered, max_draft_memory, edit skipped)
+    batch = offered[..count]
+    prove every file in batch { survey.present.get(file.name)?.stamp == file.stamp }
+    prove every path, message in gathered.messages {
+      survey.present.get(path)?.stamp == message.stamp
+    }
 
     // What the index has for a file that changed and can't be read is out of date.
     gone.append(unread(batch, gathered, index.catalog.files))
@@ -116,7 +129,8 @@ fn unread(batch: [MailFile], gathered: Draft, indexed: Files) -> List<Text> {
     .filter(name => indexed.has(name) and not gathered.messages.has(name))
 }
 
-fn first_batch(files: [MailFile], max_bytes: Int) -> [MailFile] {
+// Returns the files up to the one that reaches `max_bytes`.
+fn first_files(files: [MailFile], max_bytes: Int) -> [MailFile] {
   claim result.size <= files.size and every at, file in result { identical(file, files[at]) }
 
   var room = max_bytes
@@ -128,11 +142,18 @@ fn first_batch(files: [MailFile], max_bytes: Int) -> [MailFile] {
   files
 }
 
-fn read_batch(files: [MailFile], edit skipped: Skipped) -> Draft {
-  claim if succeeds { is_read_from(result, files) }
+// Reads the files until the draft is full. Returns it, and how many of them it got through.
+fn read_batch(files: [MailFile], max_memory: Size, edit skipped: Skipped) -> (Draft, Size) {
+  claim if succeeds {
+    result.1 <= files.size and is_read_from(result.0, files[..result.1])
+  }
 
-  var gathered = Draft()
-  for round in files.chunks(files_per_round) {
+  var gathered = Draft(), done = 0
+  while done < files.size and gathered.memory() <= max_memory {
+    invariant done <= files.size and is_read_from(gathered, files[..done])
+
+    round = first_files(files[done..].first_items(files_per_round), round_bytes)
+    done += round.size
     readings = cores.map(round, file => read_file(file))
     prove every at, reading in readings {
       if reading is :ready(prepared, _) {
@@ -141,11 +162,11 @@ fn read_batch(files: [MailFile], edit skipped: Skipped) -> Draft {
     }
 
     prove every each in round {
-      any file in files { file.name == each.name and file.stamp == each.stamp }
+      any file in files[..done] { file.name == each.name and file.stamp == each.stamp }
     }
 
     for at, reading in readings {
-      invariant is_read_from(gathered, files)
+      invariant is_read_from(gathered, files[..done])
 
       name = round[at].name
       match reading {
@@ -166,7 +187,7 @@ fn read_batch(files: [MailFile], edit skipped: Skipped) -> Draft {
     }
   }
 
-  gathered
+  (gathered, done)
 }
 
 fn Remarks.log(self, name: Str) {

@@ -33,6 +33,19 @@ test "files that appear, move, change and disappear are followed" {
   expect found("first") == "cur/1:2,S new/4" and found("second") == "new/3"
 }
 
+test "a batch ends once its draft is full, and the next ones index the rest" {
+  var index = Index.open("index")
+  for number in 0..1100 { deliver("new/{number}", "word w{number}") }
+  survey = Survey.of_everything([Root.open("mail")])
+  expect apply(edit index, survey, max_draft_memory: 100_000) == Skipped {}
+  expect Log.lines.filter(line => line.starts_with("info")) == [
+    "info: updated the index indexed=1024 removed=0 waiting=76 total=1024",
+    "info: updated the index indexed=76 removed=0 waiting=0 total=1100",
+  ]
+
+  for number in 0..1100 { expect found("word w{number}") == "new/{number}" }
+}
+
 test "when nothing has changed, nothing is written" {
   var index = Index.open("index")
   deliver("new/1", "word")

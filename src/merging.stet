@@ -8,13 +8,25 @@ import ./segment { Entry, Segment }
 // How many segments of about one size are merged into one of the next size.
 pub type FanIn = Int where it >= 2
 
+// A segment that would add more than this to what a merge holds isn't merged with others. That
+// takes one word with millions of positions, or very long words that begin alike.
+pub const max_bytes_per_input = 16 << 20
+
 // Returns the segments to merge next, or none if the index is in good shape.
-pub fn choose(manifest: Manifest, fan_in: FanIn) -> List<SegmentNumber>? {
+pub fn choose(
+  folder: io.Folder,
+  manifest: Manifest,
+  fan_in: FanIn,
+  max_bytes: Int,
+) -> List<SegmentNumber>? {
   var tiers = Map<Int, List<SegmentNumber>>()
   for number, contents in manifest.segments {
     if contents.removed.size >= contents.live_count() { return [number] }
     edit peers = tiers.get_or_insert(tier(contents.live_count(), fan_in), [])
     peers.push(number)
+    if peers.size < fan_in { continue }
+    peers =
+      peers.filter(peer => Segment.open_as_writer(folder, peer).bytes_held_by_merge() <= max_bytes)
     if peers.size == fan_in { return peers }
   }
 

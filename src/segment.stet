@@ -162,6 +162,12 @@ fn read_page(file: io.File, extent: Extent) -> List<u8> {
 
 pub fn Segment.size(self) -> Size { @directory.message_count }
 
+// Returns the most of its bytes that a merge holds at once: the directory's, and one page of words.
+pub fn Segment.bytes_held_by_merge(self) -> Int {
+  pages = @directory.word_pages
+  pages.sum(((start, _)) => start.size) + (pages.map(((_, extent)) => extent.size).max() else 0)
+}
+
 // Returns the messages in these slots. It's quickest if they're in order.
 pub fn Segment.messages(self, slots: [Slot]) -> List<Message> {
   claim if succeeds { result.size == slots.size }

@@ -476,6 +476,26 @@ test "--since and --until include the whole of their year, month or day" with sc
   })
 }
 
+test "a date whose zone is long and unknown is taken as UTC" with scenarios {
+  with_mail(() => {
+    (date, printed) = each<(Text, Text)>(
+      (
+        "3 Mar 2024 10:00:00 {each("Pacific Standard Time", "GMT Standard Time", "Europe/Paris")}",
+        "2024-03-03T10:00:00Z",
+      ),
+      ("3 Mar 2024 10:00:00 {each("PST", "-0800 Pacific Standard Time")}", "2024-03-03T18:00:00Z"),
+      ("31 Feb 2024 10:00:00 Pacific Standard Time", "-"),
+    )
+
+    write_file("mail/new/3", "From: ann@ex.org\nDate: Sun, {date}\n\nzebra")
+    expect run_command("update mail").stderr.contains("no valid date") == (printed == "-")
+    found = printing(["/here/mail/new/3\t{printed}\tann@ex.org"])
+    expect run_command("search zebra") == found
+    expect run_command("search zebra --since 2024")
+      == if printed == "-" { nothing_found } else { found }
+  })
+}
+
 test "a bad date is explained" with scenarios {
   with_three_senders(() => {
     is_bad = "needs a real date, as YYYY, YYYY-MM or YYYY-MM-DD"

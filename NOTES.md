@@ -80,8 +80,10 @@ None.
 - The body of a multipart whose boundary never appears isn't counted, and the message is logged.
 - U+2028 isn't a line break.
 - Flowed text with delsp=yes has its wrapped lines joined first. Other flowed text is read as it is.
-- A malformed message is logged, and indexed as far as it can be read. A date with no known zone is
-  taken as UTC.
+- A malformed message is logged, and indexed as far as it can be read.
+- After a valid date and time, a zone that's missing or isn't known is taken as UTC, however it's
+  written. So are "GMT+1" and a known name with more words after it, such as "CET Central European
+  Time". An offset such as -0800 counts if it comes first, whatever follows it.
 - Neighboring words are 1 apart. Between phrases, the distance is from the end of one to the start
   of the other, and they can't overlap, so a word isn't near itself.
 - Matches are ranked by BM25, against the average length of the matching messages. Ties go to the
@@ -130,8 +132,9 @@ None.
 - `--in` follows the links on the way to FOLDER, and none below it. FOLDER needn't be readable, or
   hold any indexed mail.
 - For `--show`, a file has changed if its size, time or inode has, or if it now gives another date,
-  sender or number of counted words. That number is ignored for a message that was indexed under
-  other rules, which is shown by today's. It no longer matches unless it matches the whole query.
+  sender or number of counted words. A message that was indexed under other rules is shown by
+  today's, so that number is ignored for it, and so is a date where it had none. It no longer matches
+  unless it matches the whole query.
 - In a subject or an excerpt, every kind of space or line break counts as one, even a no-break space,
   a form feed or U+2028. Invisible characters are dropped, but for a zero-width space between two
   others.

@@ -1,6 +1,6 @@
 // Decodes a mail file into what the index keeps of it.
-import zone
 import extra/mime
+import ./dates
 import ./html_text
 import ./quotes
 import ./words
@@ -8,7 +8,7 @@ import ./words
 // Raise this whenever `decode` would give some file a different answer, as after a change to the
 // quote rules or to what a word is. Mail that's already in an index is then read again.
 // rules_version.tests fails at any such change, as a reminder.
-pub const rules_version = 6
+pub const rules_version = 7
 
 // Only this much of a file is read, as if it ended there.
 pub const max_file_bytes = 64 << 20
@@ -171,13 +171,7 @@ fn unwrapped(text: Str) -> Text {
   joined
 }
 
-fn date_of(headers: mime.Headers) -> Moment? {
-  parsed = try zone.parse_email_date(try headers.get_text("date"))
-
-  // RFC 5322 says to take an unknown zone as UTC.
-  :unique(moment) = parsed.moment_in(zone.Zone.new_utc()) else panic("UTC's clocks never change")
-  moment
-}
+fn date_of(headers: mime.Headers) -> Moment? { dates.parse(try headers.get_text("date")) }
 
 fn sender_of(headers: mime.Headers) -> Text {
   field = headers.get("from") else return ""

@@ -382,3 +382,15 @@ test "a zone of one piece is UTC unless it's known" {
     else => "2024-03-03T22:05:00Z"
   })
 }
+
+test "a zone may touch the time, or not be UTF-8, but it doesn't stand in for a valid time" {
+  ten = time.parse("2024-03-03T10:00:00Z")
+  expect decode(
+    "Date: 3 Mar 2024 {each("10:00Europe/Paris", "10:00 (Pacific", "11:00+0100", "2:00PST")}\n\n"
+  ).date == ten
+  expect decode(concat(["Date: 3 Mar 2024 10:00 Mitteleurop", [0xe4], "ische Zeit\n\n"])).date
+    == ten
+  for clock in ["", "GMT+01:00", "25:00", "10:61", "10:", "10:00:00.5"] {
+    expect (clock, decode("Date: 3 Mar 2024 {clock} Pacific Time\n\n").date) == (clock, none)
+  }
+}

@@ -3,6 +3,7 @@ import codec
 import io
 import system { Disks, FakeDisk, FakeLog }
 import tasks
+import time
 import unix { FakeWatch }
 import server/wal
 import ./draft { Draft }
@@ -131,6 +132,26 @@ test "an index that counted frames, and missed a charset, catches up in one upda
 
   expect update() == Skipped {} and found("href").is_empty()
   expect found("freight budget") == ["cur/1"] and found("東京") == ["cur/2"]
+}
+
+test "an index that joined HTML words, and lost a list and a date, catches up in one update" {
+  Fs.write_file("mail/cur/1", "Content-Type: text/html\n\n{samples.footnoted_html}")
+  Fs.write_file("mail/cur/2", "\nI attach:\n- Original message\n\nPlease pay the invoice.")
+  Fs.write_file("mail/cur/3", "Date: Sun, 3 Mar 2024 10:00:00 Pacific Standard Time\n\nzebra")
+  {
+    var gathered = Draft()
+    for name, file in survey().present {
+      counted = Mail { date: none, sender: "", words: ["cashback1"], problems: [] }
+      gathered.add(draft.prepare(name, Stamp { ..file.stamp, rules_version: 4 }, counted))
+    }
+
+    var index = Index.open("index")
+    index.update(gathered, [])
+  }
+
+  expect update() == Skipped {} and found("cashback1").is_empty()
+  expect found("cashback") == ["cur/1"] and found("invoice") == ["cur/2"]
+  expect search.run("index", query.parse(["zebra"]))[0].date == time.parse("2024-03-03T10:00:00Z")
 }
 
 type Word = red | green | blue

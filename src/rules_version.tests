@@ -13,15 +13,17 @@ table recorded_answers(version: Int) -> Str {
   4    => "8b31cd4d8cb8cce8"
   5    => "a725f3ccfb28bbed"
   6    => "3184290b1dd44099"
+  7    => "cb33c900ba85c670"
   else => "this version has no row yet"
 }
 
 // No sample can show a rule that's yet to be written, so any edit to the rules' code fails a test.
 // If it gives some file a different answer, raise `rules_version`, and add such a file below. In
 // either case, then put the new digest here.
-const recorded_code = "2e2605c2dfa3b4f7"
+const recorded_code = "3187f0024944d5d2"
 
 const mail_code: [u8] = embed "mail.stet"
+const dates_code: [u8] = embed "dates.stet"
 const html_gaps_code: [u8] = embed "html_gaps.stet"
 const html_text_code: [u8] = embed "html_text.stet"
 const quotes_code: [u8] = embed "quotes.stet"
@@ -31,7 +33,8 @@ fn digest(pieces: [Text]) -> Text { codec.hex(sha256.sha256(pieces.join("\n"))[.
 
 // Returns the lines of the modules that make up the rules, apart from comments and blank lines.
 fn code_lines() -> List<Text> {
-  code = concat([mail_code, html_gaps_code, html_text_code, quotes_code, words_code]).utf8_lossy()
+  code = concat([mail_code, dates_code, html_gaps_code, html_text_code, quotes_code, words_code])
+    .utf8_lossy()
   code.lines()
     .map(line => copy line.trim())
     .filter(line => not line.is_empty() and not line.starts_with("//"))
@@ -47,8 +50,8 @@ test "the rules use no module whose edits would go unnoticed" {
   })
 
   expect own_modules.all(
-    line => line is "import ./html_gaps \{ Gap, OpenElements }" | "import ./html_text"
-      | "import ./quotes" | "import ./words"
+    line => line is "import ./dates" | "import ./html_gaps \{ Gap, OpenElements }"
+      | "import ./html_text" | "import ./quotes" | "import ./words"
   )
 }
 
@@ -56,6 +59,7 @@ const headers: List<Text> = [
   "From: Ann Lee <ann@example.org>, bob@example.org\nDate: Mon, 4 Jan 2027 10:00:00 +0100",
   "From: =?iso-8859-1?Q?Zo=EB?= <zoe@example.org>\nDate: 4 Jan 27 10:00 EST",
   "From: nobody\nDate: 4 Jan 2027 10:00 XYZ\nSubject: Re: =?utf-8?B?Y2Fmw6k=?=\n folded",
+  "From: nobody\nDate: 4 Jan 2027 10:00 pm Pacific Standard Time",
   "Date: soon\nContent-Type: text/plain; charset=iso-8859-1; format=flowed; delsp=yes",
   "Content-Type: text/plain; charset=utf-8\nContent-Transfer-Encoding: quoted-printable",
   "Content-Type: text/plain; charset=unknown\nContent-Transfer-Encoding: base64",

@@ -41,7 +41,9 @@ fn read_again(message: Message) -> Mail {
   claim before file_details.open_regular_file(path) { path == system.any_path(message.path) }
   claim before mail.decode(given, text_limit) { given.size <= 64 << 20 and text_limit == 4 << 20 }
   claim if succeeds {
-    result.date == message.date and result.sender == message.sender
+    result.sender == message.sender
+      and (result.date == message.date
+        or (message.date is none and message.stamp.rules_version != mail.rules_version))
   }
 
   // It's opened once, so that the file that's checked is the one that's read.
@@ -66,10 +68,11 @@ fn is_unchanged(stat: io.Stat, stamp: Stamp) -> Bool {
 
 // A file can be written over and keep its stamp, as when its time is put back.
 fn is_as_indexed(decoded: Mail, message: Message) -> Bool {
-  decoded.date == message.date
+  // Other rules may have counted other words, or found no date.
+  had_other_rules = message.stamp.rules_version != mail.rules_version
+  (decoded.date == message.date or (had_other_rules and message.date is none))
     and decoded.sender == message.sender
-    and (decoded.words.size == message.word_count
-      or message.stamp.rules_version != mail.rules_version)
+    and (decoded.words.size == message.word_count or had_other_rules)
 }
 
 fn fields_of(decoded: Mail, clauses: Query) -> Fields {

@@ -70,6 +70,14 @@ test "a message that was indexed under other rules is shown by today's" {
   expect fields_for(older, asked()) == as_shown
 }
 
+test "a message is shown though other rules found no date in it, but not if they found another" {
+  message = indexed_message()
+  stamp = Stamp { ..message.stamp, rules_version: 4 }
+  expect fields_for(Message { ..message, stamp, date: none }, asked()) == as_shown
+  expect_warning(Message { ..message, stamp, date: Moment.epoch() }, has_changed)
+  expect_warning(Message { ..message, date: none }, has_changed)
+}
+
 test "a file that can't be read isn't shown" {
   message = indexed_message()
   Fs.denied = [path]

@@ -4,17 +4,23 @@
 None.
 
 ## Rules that must always hold
+The owner has accepted the known limits in README.md, and these rules and the ones below give way to
+them.
+
 1. A search finds the person who said something: no word of a quote that the rules below recognize,
-   or of its heading or "On … wrote:" line, gets a position.
+   or of its heading or "On … wrote:" line, gets a position. Other quotes may be counted.
 2. Positions in a message's text rise by exactly one from each counted word to the next.
 3. A phrase matches a message exactly where its words are consecutive, and a proximity query exactly
    where they're within the stated distance.
-4. Once a file's removal has been applied, no query returns it.
+4. Once a file's removal has been applied, no query returns it, unless something else cuts the
+   index's log short.
 5. Indexing the same file twice leaves the same postings as indexing it once.
 6. A crash in the middle of an update loses nothing that was applied, and leaves an index that works.
 7. My mail is only ever read.
-8. What the author wrote is found, unless one of the quote rules leaves its line out, or it's past
-   the first 64 MiB of its file or the first 4 MiB of its body's text, or rule 10 skips its file.
+8. What the author wrote in a subject or a chosen plain or HTML part is found, by its words as
+   they're split below. That's unless one of the quote rules leaves its line out, or it's past the
+   first 64 MiB of its file, the first 1 MiB of its header or the first 4 MiB of its body's text, or
+   rule 10 skips its file, or its file is part of a move that's still being applied.
 9. An older index that has caught up answers as a fresh one does.
 10. However large one file is, it can't make an update or `--show` take 1 GB of memory, or keep
     other mail from being found. A file that's built to exhaust memory may be skipped.
@@ -22,8 +28,8 @@ None.
     new.
 12. Making an index changes no file of mine, and no error advises removing a folder that holds
     anything but an index's files.
-13. An excerpt shows only counted text of the very message on its line, never a word of a quote, and
-    its brackets mark a true match.
+13. An excerpt shows only counted text of the very message on its line, never a word of a quote
+    that's left out, and its brackets mark a true match.
 14. Narrowing only takes lines away, and showing only adds fields: the lines that are left are in
     the order that they have without these options.
 15. A search reads mail only for `--show`, and then only the files that it prints.
@@ -40,7 +46,8 @@ None.
 - A phrase may run from the subject into the body, or across a quote that was left out. The subject
   "Freight" and the body "Budget is ready" match "freight budget".
 - A line is marked, and so quoted, if it begins with `>`, after any spaces, or is inside an HTML
-  quote. Each part, plain or HTML, is looked at by itself.
+  quote. Each part, plain or HTML, is looked at by itself. A uuencoded file ends a part, and the text
+  after it is another.
 - The quote rules see a line as a reader does. Invisible characters, such as direction marks, are
   passed over, and any run of spaces of any kind is one space.
 - An "On … wrote:" line is left out if a marked line is next, if it ends the part, or if it has an
@@ -48,7 +55,8 @@ None.
   the author's own text is counted.
 - An "On … wrote:" line may be wrapped over three lines, if the first has a digit and doesn't end a
   sentence. Only the English wording is known. So one that's wrapped after "a.m." is counted, and
-  "On 5 May we ship" is left out, with the line after it, if "Ann wrote:" and a quote come next.
+  "On 5 May we ship" is left out, with the line after it, if "Ann wrote:" and a quote come next. Its
+  last piece may be "> wrote:", but not ">> wrote:".
 - An "Original Message" line with one or more hyphens on both sides is left out. It quotes the rest
   of its part, unless the next thing below it is a marked line, passing over blank lines and one
   "On … wrote:" line.
@@ -74,7 +82,8 @@ None.
   `note.<sup>1</sup>`. It never ends a line for the quote rules.
 - Inline flex boxes and grids count too, and so do older spellings such as `-ms-flexbox`.
 - For those edges, an element ends at its end tag or that of an element around it, and a `<p>` also
-  where a block begins. A stray end tag is no edge. Only the innermost 100,000 open elements are known.
+  where a block begins. A stray end tag is no edge. Only the innermost 100,000 open elements are
+  known.
 - An HTML part and a plain one that isn't its alternative, such as a list's footer, are both indexed.
 - A blank plain part counts as none. Attachments and attached messages aren't indexed.
 - The body of a multipart whose boundary never appears isn't counted, and the message is logged.
@@ -103,7 +112,8 @@ None.
 - A file that needs over 600 MiB of memory counts as one that can't be decoded.
 - A folder that can't be read is logged, and keeps the messages that it had in the index.
 - A file is read again when its size, time or inode changes, or if it was indexed under other rules.
-  If it then can't be read, it leaves the index.
+  If it then can't be read, it leaves the index. `watch` only sees an edit under the name that it was
+  made by, and not under another hard link.
 - An update with nothing to do reads no mail, and writes no segment and no record. The log's own
   upkeep is allowed: opening it rewrites its end mark, and may trim or copy it.
 - An index is known by what's in its log.0 or log.1, and not by their names. One that has lost both
@@ -113,7 +123,7 @@ None.
   taken for its own.
 - Once there's an index, it removes any file that's named like a segment, such as segment-1, and
   that it doesn't use.
-- A control character in a path is printed as `?`.
+- An ASCII control character in a path is printed as `?`.
 - A segment whose directory and largest page of words come to over 16 MiB isn't merged with others,
   which keeps rule 19. So mail with millions of repeats of one word leaves more files in the index.
 - A removed message's words stay in the index's files, unseen, until its segment is next merged.

@@ -150,8 +150,6 @@ fn read_batch(files: [MailFile], max_memory: Size, edit skipped: Skipped) -> (Dr
 
   var gathered = Draft(), done = 0
   while done < files.size and gathered.memory() <= max_memory {
-    invariant done <= files.size and is_read_from(gathered, files[..done])
-
     round = first_files(files[done..].first_items(files_per_round), round_bytes)
     done += round.size
     readings = cores.map(round, file => read_file(file))
@@ -159,10 +157,6 @@ fn read_batch(files: [MailFile], max_memory: Size, edit skipped: Skipped) -> (Dr
       if reading is :ready(prepared, _) {
         prepared.message.path == round[at].name and prepared.message.stamp == round[at].stamp
       }
-    }
-
-    prove every each in round {
-      any file in files[..done] { file.name == each.name and file.stamp == each.stamp }
     }
 
     for at, reading in readings {

@@ -1,6 +1,5 @@
 // Finds the edges in HTML that keep two words apart without ending a line: a picture, a float, a
 // child of a flex box or a grid, and a <sup>.
-import arrays
 import html
 import unicode
 import html/css_syntax
@@ -123,14 +122,16 @@ fn layout_of(declarations: Str) -> Layout {
   }
 }
 
-const layout_starts =
-  arrays.map(["floa", "flex", "-box", "grid"], start => start.bytes.load_le32(0))
+// Every value that matters has one of these in its declaration.
+const layout_clues = [packed("floa"), packed("flex"), packed("-box"), packed("grid")]
+
+fn packed(letters: [u8]) -> u32 { letters.load_le32(0) }
 
 // Most mail has a long style on every element, and hardly any of them is worth parsing again.
 fn may_set_layout(declarations: [u8]) -> Bool {
   for at in 0..declarations.size - 3 {
     lowered = declarations.load_le32(at) | 0x20202020  // Four letters at once, in lower case.
-    if layout_starts.has(lowered) { return true }
+    if layout_clues.has(lowered) { return true }
   }
 
   false

@@ -1,5 +1,6 @@
-// Compares the words that a message is found by with a slow model of the quote rules in NOTES.md.
-// The model is told what each line is, so it shares none of the code that recognizes one.
+// Compares the words that a message is found by with a slow model of the quote rules, as README.md
+// and NOTES.md give them. The model is told what each line is, so it shares none of the code that
+// recognizes one.
 import ./excerpt
 import ./mail
 import ./words

@@ -1,3 +1,5 @@
+import ./samples { OddMessage }
+
 fn said(file: Str) -> Text { authors_text(mail.decode(file).texts) }
 
 test "the author's text reads as written, with one space for each run" {
@@ -23,6 +25,11 @@ test "the subject is only used if no match lies wholly in the body" {
     == "Re: [freight] … Budget, [then]."
   expect shown("Re: freight", "> A freight budget.", "freight") == "Re: [freight]"
   expect shown("Re: freight", "> A freight budget.", "budget") is none
+}
+
+test "an odd message's excerpt has just what's counted of it" {
+  message = each(OddMessage.all)
+  expect of(mail.decode(message.file()), query.parse([message.word])[0]) == message.excerpt
 }
 
 test "a long text is cut to whole words on each side, and between a NEAR's sides" {

@@ -50,6 +50,10 @@ test "attachments and attached messages aren't counted" {
   expect counted(multipart("mixed", ["text/plain\n\nmine", attached])) == "mine"
 }
 
+test "a uuencoded file isn't counted, and the words on its two sides are neighbors" {
+  expect counted(samples.OddMessage.uuencoded.file()) == "yes ship the freight"
+}
+
 test "a malformed message is read as far as it can be, and its problems are listed" {
   cut = decode(multipart("mixed", ["text/plain\n\nhalf a"]).trim_suffix("--edge--\n"))
   expect cut.words == ["half", "a"] and cut.problems.size == 1

@@ -1,4 +1,5 @@
-// An index that was made under earlier rules has to catch up, though no mail file has changed.
+// An index that was made under earlier rules has to catch up, though no mail file has changed. One
+// that an earlier program made under today's rules has to be left as it is.
 import codec
 import io
 import system { Disks, FakeDisk, FakeLog }
@@ -13,9 +14,10 @@ import ./location
 import ./mail { Mail }
 import ./maildirs { Root, Survey }
 import ./query
-import ./samples
+import ./samples { OddMessage }
 import ./search
 import ./segment { Stamp }
+import ./showing
 import ./watcher
 
 with Fs, Disk, Disks, FileInfo, FileControl = FakeDisk.new(),
@@ -26,11 +28,6 @@ with Fs, Disk, Disks, FileInfo, FileControl = FakeDisk.new(),
 const first_log_0 = """
   0a323138343231333439362031200a0a3431363030303834313920313520c17bbc83c35d5d882cc082766bfcfa000240
   600a0a33373534353238373332203d35300a
-  """
-
-const first_log_1 = """
-  0a2d2d2d2d2d2d2d2d2d2d2d2d2d2d2d2d2d2d2d2d2d2d2d2d2d2d2d2d2d2d2d2d2d2d2d2d2d2d2d2d2d2d2d2d2d2d2d
-  2d2d2d2d2d2d2d2d2d2d2d2d2d2d2d0a
   """
 
 const first_segment = """
@@ -45,7 +42,37 @@ const first_segment = """
   6162413082f461fcfa187c18f4028d3ddfb270010000000000006d61696c73656731
   """
 
-const first_log_size = 69_632  // The rest of log.0 is zeros.
+// The files that the first program with version 7 of the rules wrote for `OddMessage.all`.
+const seventh_log_0 = """
+  0a323138343231333439362031200a0a3334323935393838353520313520c17bbc83c35d5d882cc082766bfcfa000740
+  600a0a33373534353238373332203d35300a
+  """
+
+const seventh_segment = """
+  81b645a7052b08c60d3a743989b1c91e00c80eacbe1206840507fcac77defcfa0d07621b9033856b0618944a616e6e40
+  65782e6f726702581a2f686572652f6d61696c2f6375722f6d61726b65645f6c6173741e00c80eacbe1206840507fcac
+  77defcfa0a07621b9033856b0318804a616e6e4065782e6f72670358192f686572652f6d61696c2f6375722f6f70656e
+  5f626c6f636b1e00c80eacbe1206840507fcac77defcfa0b07621b9033856b04187d4a616e6e4065782e6f7267035819
+  2f686572652f6d61696c2f6375722f6f70656e5f666c6f61741e00c80eacbe1206840507fcac77defcfa0907621b9033
+  856b02186b4a616e6e4065782e6f726703572f686572652f6d61696c2f6375722f6f70656e5f7072651e00c80eacbe12
+  06840507fcac77defcfa0807621b9033856b01186c4a616e6e4065782e6f72670158192f686572652f6d61696c2f6375
+  722f6f70656e5f71756f74651e00c80eacbe1206840507fcac77defcfa0c07621b9033856b0518924a616e6e4065782e
+  6f726701581b2f686572652f6d61696c2f6375722f74776f5f68656164696e67731e00c80eacbe1206840507fcac77de
+  fcfa0e07621b9033856b0718784a616e6e4065782e6f72670458182f686572652f6d61696c2f6375722f7575656e636f
+  646564cf2974b581abedab02c56b658343060103476672656967687446020101000101436f6e6543010101466f6e6574
+  776f4306010144736869704306010243746865430001014674686569727343010102457468726565430301024374776f
+  430201024874776f746872656549000100040100000100437965734c010100000100000100000100457a65627261eace
+  a376830816fc191b56a102f461fcfa0019e7016162416682f461fcfa19e701188b07d660a9dd72020000000000006d61
+  696c73656731
+  """
+
+// Each of those has the same log.1, and the rest of its log.0 is zeros.
+const log_1 = """
+  0a2d2d2d2d2d2d2d2d2d2d2d2d2d2d2d2d2d2d2d2d2d2d2d2d2d2d2d2d2d2d2d2d2d2d2d2d2d2d2d2d2d2d2d2d2d2d2d
+  2d2d2d2d2d2d2d2d2d2d2d2d2d2d2d0a
+  """
+
+const log_0_size = 69_632
 
 fn from_hex(lines: Str) -> List<u8> {
   codec.from_hex(lines.replace("\n", "")) else panic("it's hex")
@@ -55,15 +82,19 @@ fn deliver(name: Str, body: Str) {
   Fs.write_file("mail/{name}", "From: bob@example.org\nSubject: Plans\n\n{body}\n")
 }
 
+fn restore_index(log_0: Str, segment_0: Str) {
+  var log = from_hex(log_0)
+  log.grow_to(log_0_size, 0)
+  io.make_private_folders("index")
+  Fs.write_file("index/log.0", log)
+  Fs.write_file("index/log.1", from_hex(log_1))
+  Fs.write_file("index/segment-0", from_hex(segment_0))
+}
+
 fn restore_first_index() {
   deliver("cur/1", samples.outlook_reply)
   deliver("cur/6", samples.proton_reply)
-  var log = from_hex(first_log_0)
-  log.grow_to(first_log_size, 0)
-  io.make_private_folders("index")
-  Fs.write_file("index/log.0", log)
-  Fs.write_file("index/log.1", from_hex(first_log_1))
-  Fs.write_file("index/segment-0", from_hex(first_segment))
+  restore_index(first_log_0, first_segment)
 
   // The files have to look unchanged, or they'd be read again for that reason alone.
   index = Index.open("index")
@@ -236,4 +267,18 @@ test "an older index that has caught up answers as a fresh one" (
 
   before = saved_data()
   expect update() == Skipped {} and saved_data() == before
+}
+
+// Once `rules_version` is raised, this needs the files that the new version writes.
+test "an index that was made under today's rules stays current, and answers as it did" {
+  for message in OddMessage.all { Fs.write_file("mail/cur/{message.name}", message.file()) }
+  restore_index(seventh_log_0, seventh_segment)
+  before = saved_data()
+  expect update() == Skipped {} and saved_data() == before and Log.lines.is_empty()
+  expect found("yes ship") == ["cur/uuencoded"] and found("begin").is_empty()
+  for message in OddMessage.all {
+    clauses = query.parse([message.word])
+    indexed = search.run("index", clauses).first_where(each => each.path.ends_with(message.name))
+    expect indexed is some(known) and showing.fields_for(known, clauses)?.excerpt == message.excerpt
+  }
 }

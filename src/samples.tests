@@ -37,3 +37,29 @@ pub const proton_reply = """
 
   The invoice is overdue.
   """
+
+// Badly nested HTML, and texts that several rules apply to, each with a word and its excerpt.
+pub table OddMessage | kind: Str | word: Str | excerpt: Str {
+  open_quote         | "html"    | "zebra"   | "[zebra]"
+  open_pre           | "html"    | "zebra"   | "[zebra] one two"
+  open_block         | "html"    | "zebra"   | "[zebra] onetwo three"
+  open_float         | "html"    | "zebra"   | "[zebra] one twothree"
+  two_headings       | "plain"   | "yes"     | "[Yes]."
+  marked_last        | "plain"   | "yes"     | "[Yes]. … theirs"
+  uuencoded          | "plain"   | "freight" | "Yes. … Ship the [freight]."
+}
+
+pub fn OddMessage.file(self) -> Text {
+  headings = "Yes.\n\nOn Monday, Cy <cy@ex.org> wrote:\ntheirs\n\nFrom: Bob\nSent: Sunday\n\n"
+  body: Text = match self {
+    :open_quote => "zebra<div><blockquote>theirs</div>after"
+    :open_pre => "zebra<div><pre>one</div>two\n&gt; three"
+    :open_block => `zebra <b><span style="display:block">one</b>two</span>three`
+    :open_float => `zebra <b><span style="float:left">one</b>two</span>three`
+    :two_headings => "{headings}older"
+    :marked_last => "{headings}> older"
+    :uuencoded => "Yes.\nbegin 644 a.txt\n#86)C\n`\nend\nShip the freight."
+  }
+
+  "From: ann@ex.org\nDate: 3 Mar 2024 10:00 UT\nContent-Type: text/{@kind}\n\n{body}\n"
+}

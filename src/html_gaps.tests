@@ -6,7 +6,7 @@ test "in any order of tags, an end tag is a gap exactly if it ends a <sup>" (ste
   for step in steps {
     match step {
       :start(name) => {
-        _ = elements.enter(html.Tag { name: name.name })
+        _ = elements.enter(html.Tag { name: name.name }, Style {})
         open.push(name)
       }
       :end(name) => {

@@ -39,6 +39,14 @@ test "a quote that's never closed lasts to the end, and a stray end tag is ignor
   expect counted("</blockquote>Yes<blockquote>Ship<div>it?</div>") == "yes"
 }
 
+test "a quote ends at its own end tag, and at no other" {
+  expect counted("Yes<div><blockquote>Ship</div>it?</blockquote>Thanks") == "yes thanks"
+  expect counted("Yes<blockquote><div class=yahoo_quoted>Ship</div>it?</blockquote>Thanks")
+    == "yes thanks"
+  expect counted("Yes<blockquote><div class=yahoo_quoted>Ship it?</blockquote>Thanks")
+    == "yes thanks"
+}
+
 table Piece        | source: Str {
   paragraph        | "<p>"
   line_break       | "<br>"

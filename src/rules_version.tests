@@ -20,11 +20,13 @@ table recorded_answers(version: Int) -> Str {
 // No sample can show a rule that's yet to be written, so any edit to the rules' code fails a test.
 // If it gives some file a different answer, raise `rules_version`, and add such a file below. In
 // either case, then put the new digest here.
-const recorded_code = "615ea1ce288efccf"
+const recorded_code = "c3120f410fc3caf5"
 
 const mail_code: [u8] = embed "mail.stet"
 const dates_code: [u8] = embed "dates.stet"
+const html_enclosures_code: [u8] = embed "html_enclosures.stet"
 const html_gaps_code: [u8] = embed "html_gaps.stet"
+const html_style_code: [u8] = embed "html_style.stet"
 const html_text_code: [u8] = embed "html_text.stet"
 const quotes_code: [u8] = embed "quotes.stet"
 const words_code: [u8] = embed "words.stet"
@@ -33,8 +35,16 @@ fn digest(pieces: [Text]) -> Text { codec.hex(sha256.sha256(pieces.join("\n"))[.
 
 // Returns the lines of the modules that make up the rules, apart from comments and blank lines.
 fn code_lines() -> List<Text> {
-  code = concat([mail_code, dates_code, html_gaps_code, html_text_code, quotes_code, words_code])
-    .utf8_lossy()
+  code = concat([
+    mail_code,
+    dates_code,
+    html_enclosures_code,
+    html_gaps_code,
+    html_style_code,
+    html_text_code,
+    quotes_code,
+    words_code,
+  ]).utf8_lossy()
   code.lines()
     .map(line => copy line.trim())
     .filter(line => not line.is_empty() and not line.starts_with("//"))
@@ -50,7 +60,8 @@ test "the rules use no module whose edits would go unnoticed" {
   })
 
   expect own_modules.all(
-    line => line is "import ./dates" | "import ./html_gaps \{ Gap, OpenElements }"
+    line => line is "import ./dates" | "import ./html_enclosures \{ Enclosures }"
+      | "import ./html_style \{ Style }" | "import ./html_gaps \{ Gap, OpenElements }"
       | "import ./html_text" | "import ./quotes" | "import ./words"
   )
 }

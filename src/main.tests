@@ -1,48 +1,22 @@
 // These tests run the real main on a simulated machine.
-import file_details
 import sim
 import server/scenarios {
   CommandResult, check_all_or_nothing, check_concurrent, main_host, power_loss, read_file,
   read_file_bytes, remove_file, run_command, write_file,
 }
 import ./samples
-
-const budget = """
-  From: Ann Lee <ann@example.com>
-  Date: Mon, 4 Jan 2027 10:00:00 +0100
-  Subject: Plans
-
-  The quarterly freight budget is ready, but one invoice is now long overdue.
-  """
-
-const reply = """
-  From: bob@example.com
-  Date: Tue, 5 Jan 2027 08:30:00 +0000
-  Subject: Re: Plans
-
-  Thanks.
-
-  On Monday, Ann Lee wrote:
-  > The quarterly freight budget is ready, but one invoice is now long overdue.
-  """
-
-const budget_line = "/here/mail/cur/1\t2027-01-04T09:00:00Z\tAnn Lee <ann@example.com>\n"
-const reply_line = "/here/mail/new/2\t2027-01-05T08:30:00Z\tbob@example.com\n"
-
-fn with_mail(scene: fn()) {
-  files: [(Str, [u8])] = [("mail/cur/1", budget), ("mail/new/2", reply)]
-  scenarios.run(main, autostart: false, settings: ["HOME=home"], files, scene)
+import ./commands/machine {
+  expect_refusal, listing, make_folder, make_link, nothing_found, paths_in, printing, refusal,
+  rename, whole_disk,
+}
+import ./commands/mailboxes {
+  budget, budget_line, line_a, line_b, line_c, reply, reply_line, search_with, with_index,
+  with_indexed, with_mail, with_three_senders,
 }
 
-fn with_index(scene: fn()) {
-  with_mail(() => {
-    expect run_command("update mail").exit_code == 0
-    scene()
-  })
-}
-
-fn refusal(message: Str) -> CommandResult {
-  CommandResult { exit_code: 2, stderr: "mailsearch: {message}\n" }
+// Runs the scene on a machine that has these files. It's here since only this file can name `main`.
+pub fn with_files(files: [(Str, [u8])], settings: [Str] = ["HOME=home"], scene: fn()) {
+  scenarios.run(main, autostart: false, settings, files, scene)
 }
 
 const damaged = refusal("the index in i is damaged; remove it, and it will be rebuilt")
@@ -68,7 +42,7 @@ test "a sender or a file's name can't forge a line of output" with scenarios {
 test "XDG_DATA_HOME is used exactly if it's an absolute path" with scenarios {
   data_home = each("/here/data", "/here/data/", "data", "./data", "../here/data", ".", "~/data", "")
   settings: [Str] = ["HOME=/here/home", "XDG_DATA_HOME={data_home}"]
-  scenarios.run(main, autostart: false, settings, files: [("mail/cur/1", budget)], () => {
+  with_files([("mail/cur/1", budget)], settings, () => {
     expect run_command("update mail").exit_code == 0
     expected = if data_home.starts_with("/") { "data" } else { "home/.local/share" }
     segments = whole_disk().map(((name, _)) => copy name).filter(name => name.contains("segment"))
@@ -123,33 +97,6 @@ test "after any damage to a segment, a command is right or says that it's damage
     expect run_command("search --index i plans") == damaged
     expect [CommandResult {}, damaged].has(run_command("update --index i mail"))
   })
-}
-
-// Returns the name of everything on the machine, with the contents of each file.
-fn whole_disk() -> List<(Text, List<u8>?)> {
-  names = main_host().run_function(() => {
-    (io.walk(".", _ => true) catch e { panic("{e}") }).map(entry => copy entry.name)
-  })
-
-  names.map(name => (copy name, read_file_bytes(name)))
-}
-
-fn make_folder(name: Str) {
-  main_host().run_function(() => io.make_folders(system.any_path(name)) catch e { panic("{e}") })
-}
-
-fn make_link(name: Str, target: Str) {
-  main_host().run_function(() => {
-    file_details.make_symlink(system.any_path(target), system.any_path(name)) catch e {
-      panic("{e}")
-    }
-  })
-}
-
-fn expect_refusal(command: Str, message: Str) {
-  before = whole_disk()
-  expect run_command(command) == refusal(message)
-  expect whole_disk() == before
 }
 
 const is_for_mail = "is a cur or new folder, which is for mail, so give --index another"
@@ -371,61 +318,6 @@ test "two commands at once act as if one ran after the other" with scenarios {
   })
 }
 
-const from_ann = """
-  From: Ann Lee <ann@ex.org>
-  Date: Sun, 31 Mar 2024 23:30:00 -0200
-  Subject: Re: Freight budget
-
-  Agreed.
-
-  On Fri, 29 Mar 2024, Bob <bob@ex.org> wrote:
-  > Is the freight budget secret?
-
-  The FREIGHT
-    budget is $5,000 (+3%)!
-  """
-
-// Its body is "See you at the café."
-const from_joanna = """
-  From: Joanna <jo@ex.org>
-  Date: Sun, 31 Mar 2024 23:59:59 +0000
-  Subject: Freight budget
-  Content-Type: text/plain; charset=utf-8
-  Content-Transfer-Encoding: base64
-
-  U2VlIHlvdSBhdCB0aGUgY2Fmw6ku
-  """
-
-const from_zoe = """
-  From: Zoë Müller <zoe@corp.example>
-  Content-Type: text/html
-
-  <p>Budget first, <b>then</b> freight &amp; a freight budget.</p><blockquote>secret</blockquote>
-  """
-
-const line_a = "/here/Mail/.Work/cur/A\t2024-04-01T01:30:00Z\tAnn Lee <ann@ex.org>"
-const line_b = "/here/Mail/.Workshop/cur/B\t2024-03-31T23:59:59Z\tJoanna <jo@ex.org>"
-const line_c = "/here/Mail/cur/C\t-\tZoë Müller <zoe@corp.example>"
-
-fn with_three_senders(scene: fn()) {
-  files: [(Str, [u8])] = [
-    ("Mail/.Work/cur/A", from_ann),
-    ("Mail/.Workshop/cur/B", from_joanna),
-    ("Mail/cur/C", from_zoe),
-  ]
-
-  scenarios.run(main, autostart: false, settings: ["HOME=home"], files, () => {
-    expect run_command("update Mail").exit_code == 0
-    scene()
-  })
-}
-
-fn search_with(options: Str) -> CommandResult { run_command("search 'freight budget' {options}") }
-
-fn printing(lines: [Str]) -> CommandResult { CommandResult { stdout: "{lines.join("\n")}\n" } }
-
-const nothing_found = CommandResult { exit_code: 1 }
-
 test "--from keeps the messages whose sender has any of its phrases" with scenarios {
   with_three_senders(() => {
     expect search_with("") == printing([line_a, line_b, line_c])
@@ -635,22 +527,7 @@ fn with_mail_to_link(scene: fn()) {
     ("Mail/cur/400.d:2,F", "From: bob@ex.org\nDate: 1 Mar 2024 10:00 UT\n\ninvoice"),
   ]
 
-  scenarios.run(main, autostart: false, settings: ["HOME=home"], files, () => {
-    expect run_command("update Mail").exit_code == 0
-    scene()
-  })
-}
-
-// Returns the name of everything below the folder, with where each link leads.
-fn listing(folder: Str) -> List<Text> {
-  main_host().run_function(() => {
-    io.walk(system.any_path(folder), _ => true).map(entry => {
-      if entry.stat.kind is not :link { return copy entry.name }
-      "{entry.name} -> {system.decode_file_name(file_details.link_target(entry.path))}"
-    }) catch e {
-      panic("{e}")
-    }
-  })
+  with_indexed("Mail", files, scene)
 }
 
 // The listing of a maildir that has just these in its cur.
@@ -669,10 +546,6 @@ fn search_into(folder: Str, arguments: Str) -> CommandResult {
   result = run_command("search --links {folder} {arguments}")
   expect result == run_command("search {arguments}")
   result
-}
-
-fn paths_in(result: CommandResult) -> List<Text> {
-  result.stdout.lines().map(line => copy line.cut('\t').0)
 }
 
 test "--links makes a maildir with a link for each line" with scenarios {
@@ -748,12 +621,6 @@ test "--links leaves just the latest search's matches" with scenarios {
   })
 }
 
-fn rename(from: Str, to: Str) {
-  main_host().run_function(() => {
-    io.rename(system.any_path(from), system.any_path(to)) catch e { panic("{e}") }
-  })
-}
-
 test "a link is cleared out whatever it's now called, and one is made to a file that has gone"
     with scenarios {
   with_mail_to_link(() => {
@@ -817,21 +684,14 @@ test "a message that was saved among the links isn't cleared out, and nor are th
 const is_no_maildir = "is a cur or new folder, which is for mail, so give --links another"
 
 test "a maildir of links isn't made among the mail" with scenarios {
-  scenarios.run(
-    main,
-    autostart: false,
-    settings: ["HOME=home"],
-    files: [("Mail/cur/1", "\nzebra")],
-    () => {
-      _ = run_command("update Mail")
-      make_link("link", "Mail/cur")
-      for folder in ["Mail/cur", "link", "Mail/new"] {
-        expect_refusal("search --links {folder} zebra", "{folder} {is_no_maildir}")
-      }
+  with_indexed("Mail", [("Mail/cur/1", "\nzebra")], () => {
+    make_link("link", "Mail/cur")
+    for folder in ["Mail/cur", "link", "Mail/new"] {
+      expect_refusal("search --links {folder} zebra", "{folder} {is_no_maildir}")
+    }
 
-      expect search_into("new/found", "zebra").exit_code == 0
-    },
-  )
+    expect search_into("new/found", "zebra").exit_code == 0
+  })
 }
 
 test "--links refuses a folder exactly if it's a cur or a new, however it's reached"

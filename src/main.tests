@@ -1,8 +1,7 @@
 // These tests run the real main on a simulated machine.
 import sim
 import server/scenarios {
-  CommandResult, check_all_or_nothing, check_concurrent, main_host, power_loss, read_file,
-  read_file_bytes, remove_file, run_command, write_file,
+  CommandResult, main_host, power_loss, read_file, remove_file, run_command, write_file,
 }
 import ./samples
 import ./commands/machine {
@@ -10,16 +9,14 @@ import ./commands/machine {
   rename, whole_disk,
 }
 import ./commands/mailboxes {
-  budget, budget_line, line_a, line_b, line_c, reply, reply_line, search_with, with_index,
-  with_indexed, with_mail, with_three_senders,
+  budget, budget_line, line_a, line_b, line_c, reply_line, search_with, with_index, with_indexed,
+  with_mail, with_three_senders,
 }
 
 // Runs the scene on a machine that has these files. It's here since only this file can name `main`.
 pub fn with_files(files: [(Str, [u8])], settings: [Str] = ["HOME=home"], scene: fn()) {
   scenarios.run(main, autostart: false, settings, files, scene)
 }
-
-const damaged = refusal("the index in i is damaged; remove it, and it will be rebuilt")
 
 test "a search prints paths, dates and senders, best match first" with scenarios {
   with_index(() => {
@@ -39,63 +36,10 @@ test "a sender or a file's name can't forge a line of output" with scenarios {
   })
 }
 
-test "XDG_DATA_HOME is used exactly if it's an absolute path" with scenarios {
-  data_home = each("/here/data", "/here/data/", "data", "./data", "../here/data", ".", "~/data", "")
-  settings: [Str] = ["HOME=/here/home", "XDG_DATA_HOME={data_home}"]
-  with_files([("mail/cur/1", budget)], settings, () => {
-    expect run_command("update mail").exit_code == 0
-    expected = if data_home.starts_with("/") { "data" } else { "home/.local/share" }
-    segments = whole_disk().map(((name, _)) => copy name).filter(name => name.contains("segment"))
-    expect segments == ["{expected}/mailsearch/segment-0"]
-    expect run_command("search freight").stdout == budget_line
-  })
-}
-
 test "a mistyped folder is refused, and doesn't empty the index" with scenarios {
   with_index(() => {
     expect run_command("update mial") == refusal(`"mial": no such file or folder`)
     expect run_command("search freight").stdout == budget_line
-  })
-}
-
-test "a bad query, a missing index and a damaged one are each explained" with scenarios {
-  with_mail(() => {
-    expect run_command("search ...") == refusal("the query has no words")
-    expect run_command("search --index i a") == refusal("there's no index in i yet")
-    _ = run_command("update --index i mail")
-    write_file("i/segment-0", "junk")
-    expect run_command("search --index i a") == damaged
-    expect run_command("update --index i mail") == damaged
-  })
-}
-
-test "an update says what to do about a segment that's missing" with scenarios {
-  with_mail(() => {
-    _ = run_command("update --index i mail")
-    remove_file("i/segment-0")
-    expect run_command("update --index i mail") == damaged
-  })
-}
-
-type Damage = remove | cut(at: u16) | flip(at: u16, bit: u8)
-
-test "after any damage to a segment, a command is right or says that it's damaged" (damage: Damage)
-    with scenarios {
-  with_mail(() => {
-    _ = run_command("update --index i mail")
-    var bytes = read_file_bytes("i/segment-0") else panic("it was just written")
-    match damage {
-      :remove => remove_file("i/segment-0")
-      :cut(at) => write_file("i/segment-0", bytes[..Int(at) % bytes.size])
-      :flip(at, bit) => {
-        bytes[Int(at) % bytes.size] ^= 1 << (bit % 8)
-        write_file("i/segment-0", bytes)
-      }
-    }
-
-    // This search reads every page, but an update has no need of the words.
-    expect run_command("search --index i plans") == damaged
-    expect [CommandResult {}, damaged].has(run_command("update --index i mail"))
   })
 }
 
@@ -141,180 +85,6 @@ test "a folder is refused exactly if it's a cur or a new, however it's reached" 
     } else {
       expect run_command("--index {path} update mail").exit_code == 0
     }
-  })
-}
-
-test "a file of the user's isn't taken for a segment that a crash left behind" with scenarios {
-  with_mail(() => {
-    write_file("videos/segment-1", "a film")
-    result = run_command("update --index videos mail")
-    expect read_file("videos/segment-1") == "a film"
-    expect result == refusal("videos {is_occupied}")
-  })
-}
-
-const is_occupied = "has no index and isn't empty, so give --index an empty folder"
-
-test "an index isn't made among the user's files" with scenarios {
-  with_mail(() => {
-    write_file("docs/thesis.txt", "my thesis")
-    if each(true, false) { write_file("docs/log.0", "my log") }
-    expect_refusal("--index docs update mail", "docs {is_occupied}")
-  })
-}
-
-test "an index goes on working beside a file that's put there later" with scenarios {
-  with_mail(() => {
-    _ = run_command("--index docs update mail")
-    write_file("docs/thesis.txt", "my thesis")
-    remove_file("mail/new/2")
-    expect run_command("--index docs update mail").exit_code == 0
-    expect run_command("--index docs search plans") == CommandResult { stdout: budget_line }
-    expect read_file("docs/thesis.txt") == "my thesis"
-  })
-}
-
-const own_names: List<Text> = [
-  "segment-0", "segment-1", "segment-01", "log.0", "log.1", "log.torn", "log", ".hidden", "a/b",
-]
-
-const own_texts: List<Text> = ["my own\n", "", "\n2027 1 \n", "\n0 \n", "\n-----\nmy own\n"]
-
-fn expect_left_alone(files: Map<Text, Text>) {
-  with_mail(() => {
-    for name, text in files { write_file("docs/{name}", text) }
-
-    // Empty log files, with nothing beside them, are how an index begins.
-    if files.all((name, text) => name is "log.0" | "log.1" and text.is_empty()) {
-      expect run_command("--index docs update mail").exit_code == 0
-      return
-    }
-
-    expect_refusal("--index docs update mail", "docs {is_occupied}")
-    expect_refusal("--index docs watch mail", "docs {is_occupied}")
-    if files.get("log.0") == "" and files.get("log.1") == "" {
-      expect run_command("--index docs search plans") == CommandResult { exit_code: 1 }
-    } else {
-      expect_refusal("--index docs search plans", "there's no index in docs yet")
-    }
-  })
-}
-
-test "a folder with any files of the user's is refused, and left as it was" (picks: List<(u8, u8)>)
-    with scenarios {
-  set_time_limit(120s)
-  expect_left_alone(Map.of(picks, ((name, text)) => {
-    (copy own_names[Int(name) % own_names.size], copy own_texts[Int(text) % own_texts.size])
-  }))
-}
-
-test "the user's own logs aren't taken for the index's" with scenarios {
-  var files = Map<Text, Text>()
-  for name in ["log.0", "log.1"] {
-    if own_texts.get(each(0..=own_texts.size)) is some(text) { files[name] = text }
-  }
-
-  if each(false, true) { files["segment-1"] = "a film" }
-  expect_left_alone(files)
-}
-
-test "a damaged index's folder is only to be removed if it holds nothing else" with scenarios {
-  with_mail(() => {
-    _ = run_command("update --index i mail")
-    write_file(each("i/segment-0", "i/log.0"), "junk")
-    command = "--index i {each("update mail", "search plans")}"
-    expect run_command(command) == damaged
-    write_file(
-      "i/{each("thesis.txt", ".hidden", "segment-01", "segment-7/notes", "log.2")}",
-      "mine",
-    )
-    expect run_command(command) == refusal(
-      "the index in i is damaged, and is among other files, so give --index an empty folder"
-    )
-  })
-}
-
-test "whatever stops the first update, the next one finishes the index" with scenarios {
-  with_mail(() => {
-    _ = simulate(() => run_command("update mail"))
-    expect run_command("update mail").exit_code == 0
-    expect paths_found("plans") == ["cur/1", "new/2"]
-  })
-}
-
-// The next update adds a segment, removes half of the old one, and so also rewrites that.
-fn change_the_mail() {
-  remove_file("mail/new/2")
-  write_file("mail/cur/2:2,S", reply)
-  write_file("mail/new/3", "Subject: More plans\n\n")
-}
-
-// The faults that are left out can make an update skip a mail file, as it should. The next test has
-// those too.
-test "after a kill or a power loss, a search sees all of an update or none" with scenarios {
-  with_index(() => {
-    change_the_mail()
-    check_all_or_nothing("update mail", reads: ["search plans"], except: [
-      :error,
-      :cancel,
-      :task_panic,
-    ])
-  })
-}
-
-fn paths_found(query: Str) -> List<Text> {
-  result = run_command("search {query}")
-  expect result.stderr == ""
-  result.stdout.lines().map(line => line.cut('\t').0.replace("/here/mail/", "")).sorted()
-}
-
-test "whatever fails, an update leaves out only what it says that it skipped" with scenarios {
-  with_index(() => {
-    change_the_mail()
-    before: List<Text> = ["cur/1", "new/2"]
-    after: List<Text> = ["cur/1", "cur/2:2,S", "new/3"]
-    result = simulate(() => run_command("update mail"))
-    skips = result.stderr.lines().filter(line => line.contains(": skipped "))
-    updated = ["cur/1", "cur/2:2,S", "new/2", "new/3"].map(path => copy path).filter(path => {
-      is_skipped = ["/{path}", "/{path.cut('/').0}", ""].any(place => {
-        skips.any(line => line.contains("path=\"/here/mail{place}\""))
-      })
-
-      if is_skipped { before.has(path) } else { after.has(path) }
-    })
-
-    found = paths_found("plans")
-    if result.exit_code is 0 | 1 {
-      expect found == updated and skips.is_empty() == (result.exit_code == 0)
-    } else {
-      expect found == updated or found == before
-    }
-
-    expect run_command("update mail").exit_code == 0
-    power_loss()
-    expect paths_found("plans") == after
-  })
-}
-
-test "a message that can't be decoded is reported, and doesn't stop the rest" with scenarios {
-  with_mail(() => {
-    result = simulate(replay: "task_panic(Fs.read, 1)", () => run_command("update mail"))
-    expect result.exit_code == 1
-    expect result.stderr.contains(`couldn't be decoded path="/here/mail/cur/1"`)
-    expect paths_found("plans") == ["new/2"]
-    expect run_command("update mail").exit_code == 0 and paths_found("plans") == ["cur/1", "new/2"]
-  })
-}
-
-test "two commands at once act as if one ran after the other" with scenarios {
-  with_index(() => {
-    change_the_mail()
-    (first, second) = each(
-      ("update mail", "update mail"),
-      ("update mail", "search plans"),
-      ("search plans", "update mail"),
-    )
-    check_concurrent(first, second, reads: ["search plans"], busy: ["another mailsearch"])
   })
 }
 

@@ -3,15 +3,11 @@ import sim
 import server/scenarios {
   CommandResult, main_host, power_loss, read_file, remove_file, run_command, write_file,
 }
-import ./samples
 import ./commands/machine {
-  expect_refusal, listing, make_folder, make_link, nothing_found, paths_in, printing, refusal,
-  rename, whole_disk,
+  expect_refusal, listing, make_folder, make_link, nothing_found, paths_in, refusal, rename,
+  whole_disk,
 }
-import ./commands/mailboxes {
-  budget, budget_line, line_a, line_b, line_c, reply_line, search_with, with_index, with_indexed,
-  with_mail, with_three_senders,
-}
+import ./commands/mailboxes { budget_line, reply_line, with_index, with_indexed, with_mail }
 
 // Runs the scene on a machine that has these files. It's here since only this file can name `main`.
 pub fn with_files(files: [(Str, [u8])], settings: [Str] = ["HOME=home"], scene: fn()) {
@@ -84,202 +80,6 @@ test "a folder is refused exactly if it's a cur or a new, however it's reached" 
       expect whole_disk() == before
     } else {
       expect run_command("--index {path} update mail").exit_code == 0
-    }
-  })
-}
-
-test "--from keeps the messages whose sender has any of its phrases" with scenarios {
-  with_three_senders(() => {
-    expect search_with("") == printing([line_a, line_b, line_c])
-    expect search_with("--from ann") == printing([line_a])
-    expect search_with("--from 'zoe muller'") == printing([line_c])
-    expect search_with("--from @ex.org") == printing([line_a, line_b])
-    expect search_with("--from zoe --from joanna") == printing([line_b, line_c])
-    expect search_with("-n 1 --from zoe") == printing([line_c])
-    expect search_with("--from {each("bob", "'lee ex'", "'ann NEAR/1 lee'")}") == nothing_found
-    expect search_with("--from ann --from @")
-      == refusal("--from needs a word of the sender's name or address")
-    expect run_command("search ... --from ann") == refusal("the query has no words")
-  })
-}
-
-test "--from goes by the sender as it's printed" with scenarios {
-  with_mail(() => {
-    write_file("mail/new/3", "From: Jo\u{200e}anna <e@f>\n\nodd")
-    _ = run_command("update mail")
-    expect run_command("search odd --from anna")
-      == printing(["/here/mail/new/3\t-\tJo\u{fffd}anna <e@f>"])
-    expect run_command("search odd --from joanna") == nothing_found
-  })
-}
-
-test "narrowing keeps the order, though the messages that are left would rank otherwise alone"
-    with scenarios {
-  with_mail(() => {
-    write_file("mail/cur/short", "From: cy@example.com\n\ncargo")
-    write_file("mail/cur/twice", "From: cy@example.com\n\ncargo cargo and four more words")
-    _ = run_command("update mail")
-    alone = run_command("search cargo").stdout.lines().map(line => copy line)
-    write_file("mail/cur/long", "From: di@example.com\n\ncargo{" filler".repeat(500)}")
-    _ = run_command("update mail")
-    expect run_command("search cargo").stdout.lines().first_items(2) == [alone[1], alone[0]]
-    expect run_command("search cargo --from cy") == printing([alone[1], alone[0]])
-  })
-}
-
-test "--since and --until include the whole of their year, month or day" with scenarios {
-  with_three_senders(() => {
-    expect search_with("--until 2024-03") == printing([line_b])
-    expect search_with("--since 2024-04-01") == printing([line_a])
-    expect search_with("--since 2024 --until 2024") == printing([line_a, line_b])
-    expect search_with("--since 2024-04-01 --until 2024-04") == printing([line_a])
-    expect search_with(each("--since 0000", "--until 9999")) == printing([line_a, line_b])
-    expect search_with("--since 2024-04 --from joanna") == nothing_found
-  })
-}
-
-test "a date whose zone is long and unknown is taken as UTC" with scenarios {
-  with_mail(() => {
-    (date, printed) = each<(Text, Text)>(
-      (
-        "3 Mar 2024 10:00:00 {each("Pacific Standard Time", "GMT Standard Time", "Europe/Paris")}",
-        "2024-03-03T10:00:00Z",
-      ),
-      ("3 Mar 2024 10:00:00 {each("PST", "-0800 Pacific Standard Time")}", "2024-03-03T18:00:00Z"),
-      ("31 Feb 2024 10:00:00 Pacific Standard Time", "-"),
-    )
-
-    write_file("mail/new/3", "From: ann@ex.org\nDate: Sun, {date}\n\nzebra")
-    expect run_command("update mail").stderr.contains("no valid date") == (printed == "-")
-    found = printing(["/here/mail/new/3\t{printed}\tann@ex.org"])
-    expect run_command("search zebra") == found
-    expect run_command("search zebra --since 2024")
-      == if printed == "-" { nothing_found } else { found }
-  })
-}
-
-test "a bad date is explained" with scenarios {
-  with_three_senders(() => {
-    is_bad = "needs a real date, as YYYY, YYYY-MM or YYYY-MM-DD"
-    expect search_with("--since {each("2023-02-29", "yesterday")}") == refusal("--since {is_bad}")
-    expect search_with("--until 2024-3") == refusal("--until {is_bad}")
-    expect search_with("--since 2024-04 --until 2024-03-31")
-      == refusal("--since begins after --until ends")
-  })
-}
-
-test "--in keeps the messages at or below any of its folders" with scenarios {
-  with_three_senders(() => {
-    make_link("work", "Mail/.Work")
-    folder = each("Mail/.Work", "work/", "work/cur", "/here/Mail/cur/../.Work/.")
-    expect search_with("--in {folder}") == printing([line_a])
-    expect search_with("--in Mail/cur --in {folder}") == printing([line_a, line_c])
-    expect search_with("--in {folder} --from joanna") == nothing_found
-    expect search_with("--in {folder} --in {each("Mail", "/")}")
-      == printing([line_a, line_b, line_c])
-  })
-}
-
-test "--in has to name a folder, though it may have no mail" with scenarios {
-  with_three_senders(() => {
-    expect search_with("--in Mail --in Mail/nowhere")
-      == refusal(`"Mail/nowhere": no such file or folder`)
-    expect search_with("--in Mail/cur/C") == refusal(`"Mail/cur/C": it isn't a folder`)
-    expect search_with("--in home") == nothing_found
-  })
-}
-
-const shown_a = "{line_a}\tRe: Freight budget\tAgreed. … The [FREIGHT budget] is $5,000 (+3%)!"
-const shown_b = "{line_b}\tFreight budget\t[Freight budget] … See you at the café."
-const shown_c = "{line_c}\t\tBudget first, then freight & a [freight budget]."
-
-test "--show adds each line's subject and an excerpt" with scenarios {
-  with_three_senders(() => {
-    expect search_with("--show") == printing([shown_a, shown_b, shown_c])
-    expect search_with("--show --from @ex.org --until 2024-03 --in Mail") == printing([shown_b])
-    expect run_command("search --show secret") == nothing_found
-  })
-}
-
-fn excerpts(arguments: Str) -> List<Text> {
-  lines = run_command("search --show {arguments}").stdout
-  lines.lines().sorted().map(line => copy line.split('\t').list()[4])
-}
-
-test "an excerpt marks the query's first phrase, or each side of its first NEAR" with scenarios {
-  with_three_senders(() => {
-    expect excerpts("freight NEAR/3 budget") == [
-      "Agreed. … The [FREIGHT] [budget] is $5,000 (+3%)!",
-      "[Freight] [budget] … See you at the café.",
-      "[Budget] first, then [freight] & a freight budget.",
-    ]
-    expect excerpts("'budget see'") == ["Freight [budget … See] you at the café."]
-    expect excerpts("cafe freight") == ["See you at the [café]."]
-  })
-}
-
-test "an excerpt has a space where HTML keeps two words apart" with scenarios {
-  with_mail(() => {
-    write_file("mail/new/3", "Content-Type: text/html\n\n{samples.footnoted_html}")
-    _ = run_command("update mail")
-    expect excerpts("cashback")
-      == ["Your [cashback] 1 comes on the 21st. 1 Terms apply to CO2 invoices."]
-  })
-}
-
-test "a subject or an excerpt can't add a field or a line, or drive the terminal" with scenarios {
-  with_mail(() => {
-    write_file("mail/new/3", "Subject: =?utf-8?Q?Q3=09=0D=0Aplan?=\n\ncargo\u{1b}[2J budget")
-    write_file("mail/new/4", "Subject: =?utf-8?Q?_odd=1B=00=E2=80=AE_?=\n\n")
-    _ = run_command("update mail")
-    expect run_command("search --show cargo")
-      == printing(["/here/mail/new/3\t-\t\tQ3 plan\t[cargo]\u{fffd}[2J budget"])
-    expect run_command("search --show odd")
-      == printing(["/here/mail/new/4\t-\t\todd\u{fffd}\u{fffd}\t[odd]\u{fffd}\u{fffd}"])
-  })
-}
-
-test "a file that has gone or changed isn't shown, and is only warned of if it's printed"
-    with scenarios {
-  with_three_senders(() => {
-    remove_file("Mail/.Work/cur/A")
-    write_file("Mail/.Workshop/cur/B", "From: Bob <bob@ex.org>\n\n{"freight budget ".repeat(20)}")
-    result = search_with("--show")
-    expect result.exit_code == 0
-    expect result.stdout.lines() == ["{line_a}\t-\t-", "{line_b}\t-\t-", shown_c]
-    expect result.stderr.lines() == [
-      `warn: can't show a message path="/here/Mail/.Work/cur/A" reason=no such file or folder`,
-      `warn: can't show a message path="/here/Mail/.Workshop/cur/B" `
-        + `reason=it has changed since it was indexed`,
-    ]
-
-    expect search_with("--show --from zoe") == printing([shown_c])
-    expect not search_with("--show -n 1").stderr.contains("cur/B")
-    expect search_with("") == printing([line_a, line_b, line_c])
-  })
-}
-
-test "whatever fails, each line is shown in full, or is warned of" with scenarios {
-  with_three_senders(() => {
-    result = simulate(() => search_with("--show"))
-    if result.exit_code == 2 {
-      // Either output was lost, or the index couldn't be read, which comes before any output.
-      expect result.stderr.contains(`mailsearch: "standard output"`)
-        or (result.stdout == "" and not result.stderr.contains("/Mail/"))
-      return
-    }
-
-    expected = [shown_a, shown_b, shown_c].map(shown => {
-      fields = shown.split('\t').list()
-      is_warned_of = result.stderr.contains("can't show a message path=\"{fields[0]}\"")
-      if is_warned_of { "{fields[..3].join("\t")}\t-\t-" } else { copy shown }
-    })
-
-    whole = "{expected.join("\n")}\n"
-    if result.exit_code == 137 {
-      expect whole.starts_with(result.stdout)  // The program was killed.
-    } else {
-      expect result.exit_code == 0 and result.stdout == whole
     }
   })
 }

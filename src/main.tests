@@ -1,10 +1,6 @@
-// These tests run the real main on a simulated machine.
-import sim
-import server/scenarios { CommandResult, main_host, power_loss, read_file, run_command, write_file }
-import ./commands/linking {
-  freight_links, holds_mail, maildir_of, path_d, search_into, with_mail_to_link,
-}
-import ./commands/machine { listing, make_folder, make_link, refusal, rename, whole_disk }
+// These tests run the real main on a simulated machine. Those in commands/ do too, by subject.
+import server/scenarios { CommandResult, run_command, write_file }
+import ./commands/machine { refusal }
 import ./commands/mailboxes { budget_line, reply_line, with_index, with_mail }
 
 // Runs the scene on a machine that has these files. It's here since only this file can name `main`.
@@ -34,177 +30,5 @@ test "a mistyped folder is refused, and doesn't empty the index" with scenarios 
   with_index(() => {
     expect run_command("update mial") == refusal(`"mial": no such file or folder`)
     expect run_command("search freight").stdout == budget_line
-  })
-}
-
-test "a link that's renamed during a search is still cleared out" with scenarios {
-  with_mail_to_link(() => {
-    _ = search_into("found", "invoice")
-    operation = each(1..=120)
-    (result, paused) = sim.pause_at_file_operation(
-      operation,
-      1m,
-      () => run_command("search --links found freight"),
-      _ => main_host().run_function(() => {
-        io.rename("found/cur/1.400.d:2,F", "found/cur/1.400.d:2,FS") catch e {
-          if e.reason is not :missing { panic("{e}") }
-        }
-      }),
-    )
-
-    if operation == 120 { expect paused is none }  // So no operation was left out.
-    expect result.exit_code == 0 and listing("found") == freight_links()
-  })
-}
-
-const only_copy = "From: me@ex.org\n\nMy only copy."
-
-// Leaves a link in cur and one in new, and a folder that holds one and a folder that's empty.
-fn leave_things_to_clear() {
-  _ = search_into("found", "invoice")
-  make_folder("found/cur/box")
-  make_folder("found/cur/empty")
-  for name in ["new/old", "cur/box/old"] { make_link("found/{name}", "Mail/new/300.c") }
-}
-
-// Gives a new file this name, as an editor does, and returns whether something else had it.
-fn save_as(name: Str) -> Bool {
-  was_taken = listing(".").any(entry => entry.cut_text(" -> ").0 == name)
-  make_folder(name.cut_last('/').0)
-  write_file("draft", only_copy)
-  main_host().run_function(() => {
-    _ = io.remove_folder_if_empty(system.any_path(name)) catch e { panic("{e}") }
-  })
-
-  rename("draft", name)
-  was_taken
-}
-
-const most_operations = 260
-
-// Searches into found, and calls `meanwhile` just before this one of the search's file operations.
-fn search_around<T: Copy + Owned>(
-  operation: Int,
-  meanwhile: concurrent fn() -> T,
-) -> (CommandResult, T?) {
-  (result, outcome) = sim.pause_at_file_operation(
-    operation,
-    1m,
-    () => run_command("search --links found freight"),
-    _ => meanwhile(),
-  )
-
-  if operation == most_operations { expect outcome is none }  // So no operation was left out.
-  (result, outcome)
-}
-
-test "a file that arrives during a search is kept, whenever it comes and whatever its name"
-    with scenarios {
-  set_time_limit(120s)
-  with_mail_to_link(() => {
-    leave_things_to_clear()
-    name = each("cur/1.400.d:2,F", "new/old", "cur/box/old", "cur/empty", "cur/3.300.c", "new/9")
-    path = "found/{name}"
-    (result, saved) = search_around(each(1..=most_operations), () => save_as(path))
-    took_a_place = saved else return
-    expect read_file(path) == only_copy and listing("found/tmp").is_empty()
-    if result.exit_code == 0 {
-      // It came too late to be met, so it can't have had the name of anything that was to go.
-      expect not took_a_place or name == "cur/3.300.c"
-      expect result == run_command("search freight")
-    } else {
-      expect result.exit_code == 2 and result.stdout == "" and result.stderr.contains(path)
-    }
-  })
-}
-
-// Returns the name of each file that `save_as` wrote.
-fn saved_files() -> List<Text> {
-  whole_disk()
-    .filter(((_, bytes)) => bytes is some(held) and held == only_copy.bytes)
-    .map(((name, _)) => copy name)
-}
-
-type Fault = failed_call | power_loss
-
-test "a file that arrives keeps its name if a call then fails, and isn't lost if the power does"
-    with scenarios {
-  set_time_limit(120s)
-  with_mail_to_link(() => {
-    _ = search_into("found", "invoice")
-    path = "found/cur/1.400.d:2,F"
-    (_, fault) = search_around(each(1..=most_operations), () => {
-      if not save_as(path) { return none }
-      (fault, steps) = (each(Fault.all), each(0..16))
-      main_host().edit_disk(disk => match fault {
-        :failed_call => disk.failing_calls = [steps]
-        :power_loss => disk.power_loss_after = steps
-      })
-
-      some(fault)
-    })
-
-    some(some(kind)) = fault else return
-    main_host().edit_disk(disk => {
-      disk.failing_calls = []
-      disk.power_loss_after = -1
-    })
-
-    // If the power fails during a move, the file may be left with either name, or with both.
-    if kind is :power_loss { power_loss() } else { expect saved_files() == [path] }
-    left = saved_files()
-    expect run_command("search --links found freight") == refusal(holds_mail(left[0]))
-    expect saved_files() == left
-  })
-}
-
-test "searches into one folder take turns, and it's left with the last one's links" with scenarios {
-  with_mail_to_link(() => {
-    if each(false, true) { _ = search_into("found", "--from bob freight") }
-    operation = each(1..=150)
-    ((first, first_end), paused) = sim.pause_at_file_operation(
-      operation,
-      2s,
-      () => timed_search("freight"),
-      _ => timed_search("invoice"),
-    )
-
-    if operation == 150 { expect paused is none }  // So no operation was left out.
-    (second, second_end) = paused else return
-    expect first == run_command("search freight") and second == run_command("search invoice")
-    expect listing("found")
-      == if first_end > second_end {
-        freight_links()
-      } else {
-        maildir_of(["1.400.d:2,F -> {path_d}"])
-      }
-  })
-}
-
-fn timed_search(word: Str) -> (CommandResult, MonotonicTime) {
-  (run_command("search --links found {word}"), Clock.monotonic())
-}
-
-test "whatever fails, mail is kept, and a line is only printed once its links are there"
-    with scenarios {
-  with_mail_to_link(() => {
-    _ = search_into("found", "invoice")
-    rename("found/cur/1.400.d:2,F", "found/new/1.400.d")
-    mail = whole_disk().filter(((name, _)) => name.starts_with("Mail"))
-    result = simulate(() => run_command("search --links found freight"))
-    power_loss()
-    expect whole_disk().filter(((name, _)) => name.starts_with("Mail")) == mail
-    if result.exit_code == 0 {
-      expect result == run_command("search freight")
-    } else {
-      // The first two are for SIGKILL and SIGTERM.
-      expect result.exit_code is 137 | 143 or (result.exit_code == 2 and result.stderr != "")
-    }
-
-    if result.stdout != "" { expect listing("found") == freight_links() }
-
-    expect search_into("found", "freight").exit_code == 0
-    power_loss()
-    expect listing("found") == freight_links()
   })
 }

@@ -72,3 +72,14 @@ for n in 1 2 3 4 5 6; do
 done
 for job in $jobs; do wait "$job"; done
 has_links shared "out.$(find shared/cur -type l | wc -l)"
+
+# If --links is repeated, only its last folder is made.
+search --links first --links last invoice | cmp invoice -
+has_links last invoice
+test ! -e first
+
+# A named pipe, and a link that leads nowhere, are cleared out.
+mkfifo found/cur/pipe
+ln -s nowhere found/new/dangling
+search --links found invoice > out
+has_links found invoice

@@ -1,7 +1,9 @@
 // `search` with --from, --since, --until and --in.
 import server/scenarios { run_command, write_file }
 import ./machine { make_link, nothing_found, printing, refusal }
-import ./mailboxes { line_a, line_b, line_c, search_with, with_mail, with_three_senders }
+import ./mailboxes {
+  line_a, line_b, line_c, search_with, with_indexed, with_mail, with_three_senders,
+}
 
 test "--from keeps the messages whose sender has any of its phrases" with scenarios {
   with_three_senders(() => {
@@ -28,6 +30,18 @@ test "--from goes by the sender as it's printed" with scenarios {
   })
 }
 
+test "each of a message's senders is printed, and passes --from" with scenarios {
+  senders = "Ann Lee <ann@ex.org>, bob@ex.org"
+  with_indexed(
+    "Mail",
+    [("Mail/cur/1", "From: {senders}\nDate: 3 Mar 2024 10:00 UT\n\nzebra")],
+    () => {
+      expect run_command("search zebra {each("", "--from bob")}")
+        == printing(["/here/Mail/cur/1\t2024-03-03T10:00:00Z\t{senders}"])
+    },
+  )
+}
+
 test "narrowing keeps the order, though the messages that are left would rank otherwise alone"
     with scenarios {
   with_mail(() => {
@@ -50,6 +64,15 @@ test "--since and --until include the whole of their year, month or day" with sc
     expect search_with("--since 2024-04-01 --until 2024-04") == printing([line_a])
     expect search_with(each("--since 0000", "--until 9999")) == printing([line_a, line_b])
     expect search_with("--since 2024-04 --from joanna") == nothing_found
+  })
+}
+
+test "if --since or --until is repeated, its last value is used" with scenarios {
+  with_three_senders(() => {
+    expect search_with("--since 2025 --since 2024") == printing([line_a, line_b])
+    expect search_with("--since 2024 --since 2025") == nothing_found
+    expect search_with("--until 2023 --until 2024") == printing([line_a, line_b])
+    expect search_with("--until 2024 --until 2023") == nothing_found
   })
 }
 

@@ -2,11 +2,11 @@
 import cores
 import io
 import logging
-import tasks
 import ./catalog { Files }
 import ./draft { Draft, Prepared }
 import ./index { Index }
 import ./mail
+import ./mail_file
 import ./maildirs { MailFile, Survey }
 import ./segment { Stamp }
 
@@ -19,11 +19,6 @@ const overhead_per_file = 1 << 10
 const draft_memory = 256 << 20
 const round_bytes = 8 << 20
 const files_per_round = 512
-
-// One file mustn't make an update take 1 GB. This fits any text within the limits on size, and
-// leaves room for the rest of a batch. Only a file that's built to swell, as by millions of
-// attributes in one tag, needs more.
-pub const memory_per_file = 600 << 20
 
 type Reading = ready(Prepared, Remarks) | unreadable(io.Error) | undecodable
 
@@ -188,14 +183,14 @@ fn Remarks.log(self, name: Str) {
   if @is_file_cut {
     logging.warn("read only the start of a large file", [
       ("path", "{name}"),
-      ("limit", "{mail.max_file_bytes >> 20} MiB"),
+      ("limit", "{mail_file.max_file_bytes >> 20} MiB"),
     ])
   }
 
   if @is_text_cut {
     logging.warn("indexed only the start of a long text", [
       ("path", "{name}"),
-      ("limit", "{mail.max_text_bytes >> 20} MiB"),
+      ("limit", "{mail_file.max_text_bytes >> 20} MiB"),
     ])
   }
 
@@ -220,7 +215,7 @@ fn read_file(file: MailFile) -> Reading {
 
   claim if result is :ready(prepared, _) {
     any mail.decode(decoded_file) returned decoded {
-      prepared.text == decoded.words and any read_start(path, _) returned start {
+      prepared.text == decoded.words and any mail_file.read(path, _) returned start {
         path == file.path and start.bytes == decoded_file
       }
     }
@@ -228,10 +223,9 @@ fn read_file(file: MailFile) -> Reading {
 
   claim before mail.decode(given, text_limit) { given.size <= 64 << 20 and text_limit == 4 << 20 }
 
-  // Anyone can send mail. A message that hit a bug would otherwise stop every later run too.
-  tasks.isolated(limits: tasks.Limits { memory: memory_per_file }, () => {
-    contents = read_start(file.path, mail.max_file_bytes) catch e { return Reading.unreadable(e) }
-    decoded = mail.decode(contents.bytes)
+  mail_file.isolated(() => {
+    contents = mail_file.read(file.path) catch e { return Reading.unreadable(e) }
+    decoded = contents.decode()
     remarks = Remarks {
       is_file_cut: contents.is_cut,
       is_text_cut: decoded.is_text_cut,
@@ -242,30 +236,4 @@ fn read_file(file: MailFile) -> Reading {
   }) catch _ {
     :undecodable
   }
-}
-
-data FileStart { bytes: List<u8>, is_cut: Bool }
-
-fn read_start(path: Path, max_bytes: Size) -> FileStart {
-  claim if succeeds { result.bytes.size <= max_bytes }
-  claim if succeeds and not result.is_cut {
-    any io.read(named, _) returned contents { named == path and contents == result.bytes }
-  }
-
-  whole = io.read(path, max_bytes) catch io.Error { reason: :too_large, .. } {
-    return FileStart { bytes: read_cut(io.open(path), max_bytes), is_cut: true }
-  }
-
-  FileStart { bytes: whole, is_cut: false }
-}
-
-// Reads the start of a file that's longer than `max_bytes`.
-pub fn read_cut(file: io.File, max_bytes: Size) -> List<u8> {
-  claim if succeeds { result.size <= max_bytes }
-
-  var bytes = file.read_exact(0, max_bytes) else fail file.error(:changed)
-
-  // Half a character would make UTF-8 that isn't labeled look like some other charset.
-  bytes.truncate(bytes.trim_partial_char().size)
-  bytes
 }

@@ -93,11 +93,3 @@ test "a merge that there's no room for doesn't hold up a removal" {
 
   expect io.list_names("index").filter(name => name.starts_with("segment")) == ["segment-0"]
 }
-
-test "a file is read up to the limit, but for half a character" {
-  text = "café 予算"
-  limit = each(0..text.size + 2)
-  Fs.write_file("file", text)
-  expect read_start("file", limit)
-    == FileStart { bytes: text.first_bytes(limit).bytes, is_cut: limit < text.size }
-}

@@ -1,4 +1,5 @@
 // Decodes a mail file into what the index keeps of it.
+import system
 import extra/mime
 import ./dates
 import ./html_text
@@ -9,12 +10,6 @@ import ./words
 // quote rules or to what a word is. Mail that's already in an index is then read again.
 // rules_version.tests fails at any such change, as a reminder.
 pub const rules_version = 7
-
-// Only this much of a file is read, as if it ended there.
-pub const max_file_bytes = 64 << 20
-
-// Only this much of the body's text is looked at, as if it ended there.
-pub const max_text_bytes = 4 << 20
 
 pub data Mail {
   date: Moment?,
@@ -27,8 +22,8 @@ pub data Mail {
   is_text_cut: Bool = false,
 }
 
-// Reads as much as it can of any input, as a mail viewer does.
-pub fn decode(file: [u8], text_limit: Size = max_text_bytes) -> Mail {
+// Reads as much as it can of any input, as a mail viewer does. mail_file has the limits to give it.
+pub fn decode(file: [u8], text_limit: Size = system.no_limit) -> Mail {
   claim any body_of(message, limit, _) returned body {
     identical(message, mime.parse(file, mime.Limits {}).0)
       and limit == text_limit

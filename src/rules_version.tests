@@ -20,9 +20,10 @@ table recorded_answers(version: Int) -> Str {
 // No sample can show a rule that's yet to be written, so any edit to the rules' code fails a test.
 // If it gives some file a different answer, raise `rules_version`, and add such a file below. In
 // either case, then put the new digest here.
-const recorded_code = "c3120f410fc3caf5"
+const recorded_code = "04bf043cefc433e8"
 
 const mail_code: [u8] = embed "mail.stet"
+const mail_file_code: [u8] = embed "mail_file.stet"
 const dates_code: [u8] = embed "dates.stet"
 const html_enclosures_code: [u8] = embed "html_enclosures.stet"
 const html_gaps_code: [u8] = embed "html_gaps.stet"
@@ -37,6 +38,7 @@ fn digest(pieces: [Text]) -> Text { codec.hex(sha256.sha256(pieces.join("\n"))[.
 fn code_lines() -> List<Text> {
   code = concat([
     mail_code,
+    mail_file_code,
     dates_code,
     html_enclosures_code,
     html_gaps_code,
@@ -62,7 +64,7 @@ test "the rules use no module whose edits would go unnoticed" {
   expect own_modules.all(
     line => line is "import ./dates" | "import ./html_enclosures \{ Enclosures }"
       | "import ./html_style \{ Style }" | "import ./html_gaps \{ Gap, OpenElements }"
-      | "import ./html_text" | "import ./quotes" | "import ./words"
+      | "import ./html_text" | "import ./mail \{ Mail }" | "import ./quotes" | "import ./words"
   )
 }
 

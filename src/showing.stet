@@ -7,8 +7,8 @@ import system
 import tasks
 import ./earliest
 import ./excerpt
-import ./indexer
 import ./mail { Mail }
+import ./mail_file
 import ./query { Query }
 import ./segment { Message, Stamp }
 import ./words
@@ -23,9 +23,7 @@ table Obstacle | reason: LogLine {
 
 // Logs why, and returns none, if the message can't be shown.
 pub fn fields_for(message: Message, clauses: Query) -> Fields? {
-  tasks.isolated(limits: tasks.Limits { memory: indexer.memory_per_file }, () => {
-    fields_of(read_again(message), clauses)
-  }) catch failure {
+  mail_file.isolated(() => fields_of(read_again(message), clauses)) catch failure {
     reason: LogLine = match failure {
       io.Error(e) => "{e.reason}"
       Obstacle(obstacle) => obstacle.reason
@@ -50,14 +48,10 @@ fn read_again(message: Message) -> Mail {
   file = file_details.open_regular_file(system.any_path(message.path))
   contents = file.fail_if_changed(() => {
     if not is_unchanged(file.stat(), message.stamp) { fail Obstacle.changed }
-    if message.stamp.size > mail.max_file_bytes {
-      indexer.read_cut(file, mail.max_file_bytes)
-    } else {
-      file.read_all(mail.max_file_bytes)
-    }
+    mail_file.read_open(file, message.stamp.size)
   })
 
-  decoded = mail.decode(contents)
+  decoded = contents.decode()
   if not is_as_indexed(decoded, message) { fail Obstacle.changed }
   decoded
 }

@@ -1,5 +1,6 @@
 import system { FakeDisk, FakeLog }
 import ./index { Index }
+import ./indexer
 import ./maildirs { Root, Survey }
 import ./query
 import ./search

@@ -1,4 +1,6 @@
+import io
 import system { FakeDisk, FakeLog }
+import ./batches { Limits }
 import ./maildirs { Root }
 import ./query
 import ./search
@@ -9,8 +11,8 @@ fn deliver(name: Str, body: Str) {
   Fs.write_file("mail/{name}", "From: ann@example.com\nDate: 4 Jan 2027 10:00 UT\n\n{body}")
 }
 
-fn catch_up(edit index: Index, max_batch_bytes: Int = batch_bytes) -> Skipped {
-  apply(edit index, Survey.of_everything([Root.open("mail")]), max_batch_bytes)
+fn catch_up(edit index: Index, limits: Limits = Limits {}) -> Skipped {
+  apply(edit index, Survey.of_everything([Root.open("mail")]), limits)
 }
 
 fn found(phrase: Str) -> Text {
@@ -19,17 +21,17 @@ fn found(phrase: Str) -> Text {
 }
 
 test "files that appear, move, change and disappear are followed" {
-  limit = each(1, 2200, batch_bytes)
+  limits = each(Limits { bytes: 1 }, Limits { bytes: 2200 }, Limits {})
   var index = Index.open("index")
   for name in ["1", "2", "3", "4"] { deliver("new/{name}", "first") }
-  expect catch_up(edit index, limit) == Skipped {}
+  expect catch_up(edit index, limits) == Skipped {}
   expect found("first") == "new/1 new/2 new/3 new/4"
 
   io.make_folders("mail/cur")
   io.rename("mail/new/1", "mail/cur/1:2,S")
   io.remove("mail/new/2")
   deliver("new/3", "second")
-  expect catch_up(edit index, limit) == Skipped {}
+  expect catch_up(edit index, limits) == Skipped {}
   expect found("first") == "cur/1:2,S new/4" and found("second") == "new/3"
 }
 
@@ -37,7 +39,7 @@ test "a batch ends once its draft is full, and the next ones index the rest" {
   var index = Index.open("index")
   for number in 0..1100 { deliver("new/{number}", "word w{number}") }
   survey = Survey.of_everything([Root.open("mail")])
-  expect apply(edit index, survey, max_draft_memory: 100_000) == Skipped {}
+  expect apply(edit index, survey, Limits { draft_memory: 100_000 }) == Skipped {}
   expect Log.lines.filter(line => line.starts_with("info")) == [
     "info: updated the index indexed=1024 removed=0 waiting=76 total=1024",
     "info: updated the index indexed=76 removed=0 waiting=0 total=1100",

@@ -7,13 +7,15 @@ import tasks
 import time
 import unix { FakeWatch }
 import server/wal
+import ./batches
 import ./draft { Draft }
 import ./index { Index }
-import ./indexer { Skipped }
+import ./indexer
 import ./location
 import ./mail { Mail }
 import ./maildirs { Root, Survey }
 import ./query
+import ./reading { Skipped }
 import ./samples { OddMessage }
 import ./search
 import ./segment { Stamp }
@@ -224,7 +226,7 @@ fn go_through(event: Event) {
     :merge => index.compact(2)
     :failed_update(after_changes) => {
       Fs.failing_changes = [after_changes]
-      _ = indexer.apply(edit index, survey(), max_batch_bytes: 1) catch _ { Skipped {} }
+      _ = indexer.apply(edit index, survey(), batches.Limits { bytes: 1 }) catch _ { Skipped {} }
       Fs.failing_changes = []
       Disk.restart(after_changes)
     }

@@ -4,6 +4,7 @@ import ./postings { Damaged }
 import ./query
 import ./samples { draft_of }
 import ./search
+import ./searches { found }
 import ./segment { Segment }
 
 with Fs, Disk, FileInfo, FileControl = FakeDisk.new(), Log = FakeLog.new()
@@ -185,10 +186,6 @@ test "a merge that finds other files than are on record is refused, and loses no
   expect index.catalog == before
 }
 
-fn found() -> List<Text> {
-  search.run("index", query.parse(["word"])).map(message => message.path).sorted()
-}
-
 // Each update adds the next file and removes the one before, so the result tells which were
 // applied.
 fn Index.advance_to(edit self, number: Int) {
@@ -229,7 +226,7 @@ test "a search during updates sees one state, and never an outdated one"
         2,
         _ => for _ in 0..6 {
           earliest = Progress.get()
-          paths = found()
+          paths = found("word")
           expect paths.size == 2 and paths[1] == "kept"
           expect paths[0].to_int() is some(seen) and earliest <= seen <= Progress.get() + 1
         },
@@ -261,7 +258,7 @@ test "a writer that carries on after the disk has failed loses nothing that it a
   // An update that failed may still have reached the log.
   Fs.failing_changes = []
   Disk.restart(each(0..3))
-  paths = found()
+  paths = found("word")
   expect paths == ["{applied}", "kept"] or paths == ["{tried}", "kept"]
   expect Index.open("index").catalog.files.keys().sorted() == paths
 }
@@ -295,7 +292,7 @@ test "wherever the power fails as an index is made, it's then finished" {
   { _ = Index.open("index") } catch _ {}
   Disk.restart(each(0..10))
   _ = Index.start()
-  expect found() == ["0", "kept"]
+  expect found("word") == ["0", "kept"]
 }
 
 test "wherever the power fails later, the index opens beside another file" {

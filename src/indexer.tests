@@ -2,8 +2,7 @@ import io
 import system { FakeDisk, FakeLog }
 import ./batches { Limits }
 import ./maildirs { Root }
-import ./query
-import ./search
+import ./searches { found }
 
 with Fs, Disk, FileInfo, FileControl = FakeDisk.new(), Log = FakeLog.new()
 
@@ -15,24 +14,19 @@ fn catch_up(edit index: Index, limits: Limits = Limits {}) -> Skipped {
   apply(edit index, Survey.of_everything([Root.open("mail")]), limits)
 }
 
-fn found(phrase: Str) -> Text {
-  paths = search.run("index", query.parse([phrase])).map(message => message.path)
-  paths.sorted().join(" ").replace("/here/mail/", "")
-}
-
 test "files that appear, move, change and disappear are followed" {
   limits = each(Limits { bytes: 1 }, Limits { bytes: 2200 }, Limits {})
   var index = Index.open("index")
   for name in ["1", "2", "3", "4"] { deliver("new/{name}", "first") }
   expect catch_up(edit index, limits) == Skipped {}
-  expect found("first") == "new/1 new/2 new/3 new/4"
+  expect found("first") == ["mail/new/1", "mail/new/2", "mail/new/3", "mail/new/4"]
 
   io.make_folders("mail/cur")
   io.rename("mail/new/1", "mail/cur/1:2,S")
   io.remove("mail/new/2")
   deliver("new/3", "second")
   expect catch_up(edit index, limits) == Skipped {}
-  expect found("first") == "cur/1:2,S new/4" and found("second") == "new/3"
+  expect found("first") == ["mail/cur/1:2,S", "mail/new/4"] and found("second") == ["mail/new/3"]
 }
 
 test "a batch ends once its draft is full, and the next ones index the rest" {
@@ -45,7 +39,7 @@ test "a batch ends once its draft is full, and the next ones index the rest" {
     "info: updated the index indexed=76 removed=0 waiting=0 total=1100",
   ]
 
-  for number in 0..1100 { expect found("word w{number}") == "new/{number}" }
+  for number in 0..1100 { expect found("word w{number}") == ["mail/new/{number}"] }
 }
 
 test "when nothing has changed, nothing is written" {
@@ -68,7 +62,7 @@ test "a file that can't be read is logged and skipped, and a malformed one is lo
   survey = Survey.of_everything([Root.open("mail")])
   Fs.denied = ["mail/new/locked"]
   expect apply(edit index, survey) == Skipped { count: 1 }
-  expect found("word") == "new/bare"
+  expect found("word") == ["mail/new/bare"]
   expect Log.lines.any(line => line.contains("can't be read") and line.contains("new/locked"))
   expect Log.lines.any(line => line.contains("malformed") and line.contains("new/bare"))
 }
@@ -90,7 +84,7 @@ test "a merge that there's no room for doesn't hold up a removal" {
     io.remove("mail/new/{name}")
     Fs.free_bytes = 10_000
     _ = catch_up(edit index) catch io.Error { reason: :full, .. } { Skipped {} }
-    expect not found("word").contains(name)
+    expect not found("word").has("mail/new/{name}")
   }
 
   expect io.list_names("index").filter(name => name.starts_with("segment")) == ["segment-0"]

@@ -18,6 +18,7 @@ import ./query
 import ./reading { Skipped }
 import ./samples { OddMessage }
 import ./search
+import ./searches { found }
 import ./segment { Stamp }
 import ./showing
 import ./watcher
@@ -106,7 +107,7 @@ fn restore_first_index() {
       == (file.stamp.size, file.stamp.modified, file.stamp.inode)
   }
 
-  expect found("freight budget") == ["cur/1"] and found("invoice NEAR/5 overdue").is_empty()
+  expect found("freight budget") == ["mail/cur/1"] and found("invoice NEAR/5 overdue").is_empty()
 }
 
 fn survey() -> Survey { Survey.of_everything([Root.open("mail")]) }
@@ -117,14 +118,10 @@ fn update(folder: Path = "index") -> Skipped {
   indexer.apply(edit index, survey())
 }
 
-fn found(text: Str) -> List<Text> {
-  search.run("index", query.parse([text])).map(message => message.path.replace("/here/mail/", ""))
-}
-
 test "an update brings the first version's index up to date, and the next writes nothing" {
   restore_first_index()
   expect update() == Skipped {}
-  expect found("freight budget").is_empty() and found("invoice NEAR/5 overdue") == ["cur/6"]
+  expect found("freight budget").is_empty() and found("invoice NEAR/5 overdue") == ["mail/cur/6"]
 
   files = copy Fs.files
   expect update() == Skipped {} and Fs.files == files
@@ -135,7 +132,8 @@ test "the watcher brings the first version's index up to date as it starts" {
   tasks.cancel_when(
     () => {
       _ = tasks.sleep(1s)
-      expect found("freight budget").is_empty() and found("invoice NEAR/5 overdue") == ["cur/6"]
+      expect found("freight budget").is_empty()
+        and found("invoice NEAR/5 overdue") == ["mail/cur/6"]
     },
     () => {
       {
@@ -164,7 +162,7 @@ test "an index that counted frames, and missed a charset, catches up in one upda
   }
 
   expect update() == Skipped {} and found("href").is_empty()
-  expect found("freight budget") == ["cur/1"] and found("東京") == ["cur/2"]
+  expect found("freight budget") == ["mail/cur/1"] and found("東京") == ["mail/cur/2"]
 }
 
 test "an index that joined HTML words, and lost a list and a date, catches up in one update" {
@@ -183,7 +181,7 @@ test "an index that joined HTML words, and lost a list and a date, catches up in
   }
 
   expect update() == Skipped {} and found("cashback1").is_empty()
-  expect found("cashback") == ["cur/1"] and found("invoice") == ["cur/2"]
+  expect found("cashback") == ["mail/cur/1"] and found("invoice") == ["mail/cur/2"]
   expect search.run("index", query.parse(["zebra"]))[0].date == time.parse("2024-03-03T10:00:00Z")
 }
 
@@ -277,7 +275,7 @@ test "an index that was made under today's rules stays current, and answers as i
   restore_index(seventh_log_0, seventh_segment)
   before = saved_data()
   expect update() == Skipped {} and saved_data() == before and Log.lines.is_empty()
-  expect found("yes ship") == ["cur/uuencoded"] and found("begin").is_empty()
+  expect found("yes ship") == ["mail/cur/uuencoded"] and found("begin").is_empty()
   for message in OddMessage.all {
     clauses = query.parse([message.word])
     indexed = search.run("index", clauses).first_where(each => each.path.ends_with(message.name))

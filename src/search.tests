@@ -1,6 +1,7 @@
 import system { FakeDisk, FakeLog }
 import ./index { Index }
 import ./samples { draft_of }
+import ./searches { ranked }
 
 with Fs, Disk, FileInfo, FileControl = FakeDisk.new(), Log = FakeLog.new()
 
@@ -10,20 +11,16 @@ fn index_of(files: [(Str, Str)]) -> Index {
   opened
 }
 
-fn found(arguments: [Text]) -> Text {
-  run("index", query.parse(arguments)).map(message => message.path).join(" ")
-}
-
 test "a search finds who said something, and not who quoted it" {
   _index = index_of([
     ("said", "\nThe quarterly\nfreight budget is late."),
     ("quoted", "\n> The quarterly freight budget is late.\nWhy?"),
     ("apart", "\nThe quarterly budget for freight"),
   ])
-  expect found(["quarterly freight budget"]) == "said"
-  expect found(["quarterly NEAR/2 freight"]) == "said"
-  expect found(["freight", "budget", "for"]) == "apart"
-  expect found(["freight", "why"]) == ""
+  expect ranked(["quarterly freight budget"]) == ["said"]
+  expect ranked(["quarterly NEAR/2 freight"]) == ["said"]
+  expect ranked(["freight", "budget", "for"]) == ["apart"]
+  expect ranked(["freight", "why"]) == []
 }
 
 test "more matches, a shorter message and a rarer word each rank higher" {
@@ -33,8 +30,8 @@ test "more matches, a shorter message and a rarer word each rank higher" {
     ("more common", "\ncommon common rare x"),
     ("more rare", "\ncommon rare rare x"),
   ])
-  expect found(["common"]) == "more common more rare short long"
-  expect found(["common", "rare"]) == "more rare more common"
+  expect ranked(["common"]) == ["more common", "more rare", "short", "long"]
+  expect ranked(["common", "rare"]) == ["more rare", "more common"]
 }
 
 test "among equal matches the newest is first, and one with no date is last" {
@@ -44,13 +41,13 @@ test "among equal matches the newest is first, and one with no date is last" {
     ("old", "Date: 1 Jan 1960 00:00 UT\n\nword"),
     ("new", "Date: 1 Jan 9999 00:00 UT\n\nword"),
   ])
-  expect found(["word"]) == "new old a b"
+  expect ranked(["word"]) == ["new", "old", "a", "b"]
 }
 
 test "a missing segment is reported as damage, and not passed over" {
   _index = index_of([("a", "\nword")])
   io.remove("index/segment-0")
-  expect found(["word"]) fails Damaged {}
+  expect ranked(["word"]) fails Damaged {}
 }
 
 type Word = a | b | c
@@ -85,10 +82,6 @@ fn play(steps: [Step]) -> Map<Text, List<Word>> {
   model
 }
 
-fn found_in_any_order(arguments: [Text]) -> List<Text> {
-  run("index", query.parse(arguments)).map(message => message.path).sorted()
-}
-
 fn has_near(words: [Word], first: Word, second: Word, distance: Int) -> Bool {
   for i, one in words {
     for j, other in words {
@@ -108,11 +101,11 @@ test "after any changes, a search finds what reading each file would" (
   model = play(steps)
   for phrase in [spelled([first]), spelled([first, second]), spelled([first, second, third])] {
     expected = model.keys().filter(name => spelled(model[name]).contains(phrase))
-    expect found_in_any_order([phrase]) == expected.sorted()
+    expect ranked([phrase]).sorted() == expected.sorted()
   }
 
   for distance in 1..4 {
     expected = model.keys().filter(name => has_near(model[name], first, second, distance))
-    expect found_in_any_order([first.name, "NEAR/{distance}", second.name]) == expected.sorted()
+    expect ranked([first.name, "NEAR/{distance}", second.name]).sorted() == expected.sorted()
   }
 }

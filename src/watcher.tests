@@ -2,8 +2,7 @@
 import file_details
 import system { Disks, FakeDisk, FakeLog }
 import unix { FakeWatch }
-import ./query
-import ./search
+import ./searches
 
 with Fs, Disk, Disks, FileInfo, FileControl = FakeDisk.new(),
   Watch = FakeWatch.new(),
@@ -18,10 +17,9 @@ fn deliver(maildir: Str, name: Str, body: Str = "word") {
 }
 
 // Returns what a search finds a second from now.
-fn found(phrase: Str = "word") -> Text {
+fn found_soon(phrase: Str = "word") -> Text {
   _ = tasks.sleep(1s)
-  paths = search.run("index", query.parse([phrase])).map(message => message.path)
-  paths.sorted().join(" ").replace("/here/", "")
+  searches.found(phrase).join(" ")
 }
 
 // Runs the scene while home/ and work/ are watched. It begins with one message in the index.
@@ -29,7 +27,7 @@ fn while_watching<E>(scene: fn() fails E) {
   deliver("home", "1")
   io.make_folders("work")
   while_watching_roots([Root.open("home"), Root.open("work")], () => {
-    expect found() == "home/new/1"
+    expect found_soon() == "home/new/1"
     scene()
   })
 }
@@ -51,13 +49,13 @@ fn while_watching_roots<E>(roots: [Root], scene: fn() fails E) {
 test "a message is followed as it arrives, is read, is filed and is deleted" {
   while_watching(() => {
     deliver("work/inbox", "2")
-    expect found() == "home/new/1 work/inbox/new/2"
+    expect found_soon() == "home/new/1 work/inbox/new/2"
     io.rename("home/new/1", "home/cur/1:2,S")
-    expect found() == "home/cur/1:2,S work/inbox/new/2"
+    expect found_soon() == "home/cur/1:2,S work/inbox/new/2"
     io.rename("home/cur/1:2,S", "work/inbox/cur/1:2,S")
-    expect found() == "work/inbox/cur/1:2,S work/inbox/new/2"
+    expect found_soon() == "work/inbox/cur/1:2,S work/inbox/new/2"
     io.remove("work/inbox/new/2")
-    expect found() == "work/inbox/cur/1:2,S"
+    expect found_soon() == "work/inbox/cur/1:2,S"
   })
 }
 
@@ -65,23 +63,23 @@ test "a whole folder is followed as it's moved in, renamed and moved out" {
   while_watching(() => {
     deliver("outside", "2")
     io.rename("outside", "work/a")
-    expect found() == "home/new/1 work/a/new/2"
+    expect found_soon() == "home/new/1 work/a/new/2"
     io.rename("work/a", "work/b")
     deliver("work/b", "3")
-    expect found() == "home/new/1 work/b/new/2 work/b/new/3"
+    expect found_soon() == "home/new/1 work/b/new/2 work/b/new/3"
     io.rename("work/b", "outside")
-    expect found() == "home/new/1"
+    expect found_soon() == "home/new/1"
   })
 }
 
 test "a root that's moved away leaves the index, and is watched again when it's back" {
   while_watching(() => {
     io.rename("home", "away")
-    expect found() == ""
+    expect found_soon() == ""
     io.rename("away", "home")
     _ = tasks.sleep(rewatch_delay)
     deliver("home", "2")
-    expect found() == "home/new/1 home/new/2"
+    expect found_soon() == "home/new/1 home/new/2"
   })
 }
 
@@ -93,7 +91,7 @@ test "a file that's rewritten is read again, even if its stamp is the same" {
     file.close()
     file_details.set_times("home/new/1", before.modified, before.modified)
     expect io.stat("home/new/1") == before
-    expect found("else") == "home/new/1" and found() == ""
+    expect found_soon("else") == "home/new/1" and found_soon() == ""
   })
 }
 
@@ -101,7 +99,7 @@ test "a file that's changed with no close to follow is read again" {
   while_watching(() => {
     file = io.open_to_write("home/new/1")
     file.resize(0)
-    expect found() == ""
+    expect found_soon() == ""
     file.close()
   })
 }
@@ -110,7 +108,7 @@ test "after lost events, the folders are looked at again" {
   while_watching(() => {
     Fs.files["home/new/unreported"] = copy "\nword".bytes
     Watch.emit(-1, :events_lost, false, 0, [])
-    expect found() == "home/new/1 home/new/unreported"
+    expect found_soon() == "home/new/1 home/new/unreported"
   })
 }
 
@@ -118,10 +116,10 @@ test "the index catches up once a full disk has room" {
   while_watching(() => {
     deliver("home", "2")
     Fs.free_bytes = 0
-    expect found() == "home/new/1"
+    expect found_soon() == "home/new/1"
     Fs.free_bytes = 1 << 30
     _ = tasks.sleep(retry_delay)
-    expect found() == "home/new/1 home/new/2"
+    expect found_soon() == "home/new/1 home/new/2"
   })
 }
 
@@ -131,10 +129,10 @@ fn while_disk_is_full<E>(scene: fn() fails E) {
   many_words = List.filled_by(5000, n => "w{n}").join(" ")
   for name in ["1", "2"] { deliver("home", name, "word {many_words}") }
   while_watching_roots([Root.open(".")], () => {
-    expect found() == "home/new/1 home/new/2"
+    expect found_soon() == "home/new/1 home/new/2"
     io.remove("home/new/2")
     Fs.free_bytes = 10_000
-    expect found() == "home/new/1"
+    expect found_soon() == "home/new/1"
     scene()
   })
 }
@@ -181,9 +179,9 @@ test "a file that couldn't be read for a moment is tried again" {
   while_watching(() => {
     deliver("home", "2")
     Fs.read.answer_next(:failed(:too_many))
-    expect found() == "home/new/1"
+    expect found_soon() == "home/new/1"
     _ = tasks.sleep(retry_delay)
-    expect found() == "home/new/1 home/new/2"
+    expect found_soon() == "home/new/1 home/new/2"
   })
 }
 
@@ -273,10 +271,10 @@ fn check_rounds(rounds: [List<Step>]) {
       for step in steps { play(edit mail, step) }
       for word in Word.all {
         spots = mail.keys().filter(spot => spot.maildir != :unwatched and mail[spot] == word)
-        expect found(word.name) == spots.map(spot => spot.path()).sorted().join(" ")
+        expect found_soon(word.name) == spots.map(spot => spot.path()).sorted().join(" ")
       }
 
-      expect found() == "home/new/1"
+      expect found_soon() == "home/new/1"
     }
   })
 }
@@ -302,22 +300,22 @@ test "mail that's moved along with the link that names it is found by its new pa
   deliver("old", "1")
   file_details.make_symlink("old", "mail")
   while_watching_roots([Root.open("mail")], () => {
-    expect found() == "old/new/1"
+    expect found_soon() == "old/new/1"
     io.rename("old", "moved")
     io.remove("mail")
     file_details.make_symlink("moved", "mail")
     _ = tasks.sleep(rewatch_delay)
-    expect found() == "moved/new/1"
+    expect found_soon() == "moved/new/1"
   })
 }
 
 test "mail leaves the index when a folder above the named one is moved" {
   deliver("above/mail", "1")
   while_watching_roots([Root.open("above/mail")], () => {
-    expect found() == "above/mail/new/1"
+    expect found_soon() == "above/mail/new/1"
     io.rename("above", "away")
     _ = tasks.sleep(rewatch_delay)
-    expect found() == ""
+    expect found_soon() == ""
   })
 }
 
@@ -366,11 +364,11 @@ test "whatever happens on the way to a root, a search finds the files that it le
   deliver("left/mail", "1")
   file_details.make_symlink("left", "link")
   while_watching_roots([Root.open("link/mail")], () => {
-    expect found() == "left/mail/new/1"
+    expect found_soon() == "left/mail/new/1"
     for steps in rounds {
       for step in steps { rearrange(step) }
       _ = tasks.sleep(rewatch_delay * 2)
-      expect found() == real_paths_in("link/mail/new")
+      expect found_soon() == real_paths_in("link/mail/new")
     }
   })
 }
@@ -404,7 +402,7 @@ test "after any edits in place, a message is found by just the words that it has
       }
 
       for word in Word.all {
-        expect found(word.name) == if written.has(word) { "home/new/{name}" } else { "" }
+        expect found_soon(word.name) == if written.has(word) { "home/new/{name}" } else { "" }
       }
     }
   })

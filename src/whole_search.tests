@@ -2,9 +2,8 @@
 // The model follows NOTES.md, and shares no code with matching or ranking.
 import system { FakeDisk, FakeLog }
 import ./index { Index }
-import ./query
 import ./samples { draft_of }
-import ./search
+import ./searches { ranked }
 
 with Fs, Disk, FileInfo, FileControl = FakeDisk.new(), Log = FakeLog.new()
 
@@ -127,13 +126,9 @@ fn model(mailbox: Mailbox, clauses: [Clause]) -> List<Text> {
   files.map(file => copy file.name)
 }
 
-fn found(arguments: [Text]) -> List<Text> {
-  search.run("index", query.parse(arguments)).map(message => message.path)
-}
-
 fn check_search(mailbox: Mailbox, clauses: [Clause]) {
   arguments = clauses.map(clause => clause.text())
-  expect (arguments, found(arguments)) == (arguments, model(mailbox, clauses))
+  expect (arguments, ranked(arguments)) == (arguments, model(mailbox, clauses))
 }
 
 // It starts with every file, since a ranking says little unless several messages match.
@@ -171,11 +166,11 @@ test "equal scores tie, in whatever order their clauses are added up" {
     letter_with([y, z, x], :morning),
     letter_with([z, x, y], :later),
   ])
-  expect found(["a", "b", "c"]) == ["three", "two", "one"]
+  expect ranked(["a", "b", "c"]) == ["three", "two", "one"]
 }
 
 test "more matches in a longer message can tie with fewer in a shorter one" {
   (short, long) = each((Sent.morning, Sent.later), (Sent.later, Sent.morning))
   _ = play_letters([letter_with([1, 1, 0], short), letter_with([7, 3, 0], long)])
-  expect found(["b"]) == if short is :later { ["one", "two"] } else { ["two", "one"] }
+  expect ranked(["b"]) == if short is :later { ["one", "two"] } else { ["two", "one"] }
 }

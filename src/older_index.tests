@@ -21,7 +21,7 @@ import ./search
 import ./searches { found }
 import ./segment { Stamp }
 import ./showing
-import ./watcher
+import ./watcher { while_watching_roots }
 
 with Fs, Disk, Disks, FileInfo, FileControl = FakeDisk.new(),
   Watch = FakeWatch.new(),
@@ -129,38 +129,30 @@ test "an update brings the first version's index up to date, and the next writes
 
 test "the watcher brings the first version's index up to date as it starts" {
   restore_first_index()
-  tasks.cancel_when(
-    () => {
-      _ = tasks.sleep(1s)
-      expect found("freight budget").is_empty()
-        and found("invoice NEAR/5 overdue") == ["mail/cur/6"]
-    },
-    () => {
-      {
-        var index = Index.open("index")
-        watcher.run(edit index, [Root.open("mail")])
-      } catch e {
-        panic("the watcher failed: {e}")
-      }
-    },
-  )
+  while_watching_roots([Root.open("mail")], () => {
+    _ = tasks.sleep(1s)
+    expect found("freight budget").is_empty() and found("invoice NEAR/5 overdue") == ["mail/cur/6"]
+  })
+}
+
+// Adds one segment to the index, as if some earlier rules had counted these words in each file.
+fn add_older_entries(names: [Str], rules_version: Int, words: [Text]) {
+  var gathered = Draft()
+  for name in names {
+    file = survey().present["/here/mail/{name}"]
+    counted = Mail { date: none, sender: "", words, problems: [] }
+    gathered.add(draft.prepare(file.name, Stamp { ..file.stamp, rules_version }, counted))
+  }
+
+  var index = Index.open("index")
+  index.update(gathered, [])
 }
 
 test "an index that counted frames, and missed a charset, catches up in one update" {
   html = "Content-Type: text/html\n\n"
   Fs.write_file("mail/cur/1", "{html}<p>freight</p><iframe><a href=x></iframe><p>budget</p>")
   Fs.write_file("mail/cur/2", "{html}<meta charset=iso-2022-jp>\u{1b}$BEl5~\u{1b}(B")
-  {
-    var gathered = Draft()
-    for name, file in survey().present {
-      counted = Mail { date: none, sender: "", words: ["href"], problems: [] }
-      gathered.add(draft.prepare(name, Stamp { ..file.stamp, rules_version: 3 }, counted))
-    }
-
-    var index = Index.open("index")
-    index.update(gathered, [])
-  }
-
+  add_older_entries(["cur/1", "cur/2"], rules_version: 3, words: ["href"])
   expect update() == Skipped {} and found("href").is_empty()
   expect found("freight budget") == ["mail/cur/1"] and found("東京") == ["mail/cur/2"]
 }
@@ -169,17 +161,7 @@ test "an index that joined HTML words, and lost a list and a date, catches up in
   Fs.write_file("mail/cur/1", "Content-Type: text/html\n\n{samples.footnoted_html}")
   Fs.write_file("mail/cur/2", "\nI attach:\n- Original message\n\nPlease pay the invoice.")
   Fs.write_file("mail/cur/3", "Date: Sun, 3 Mar 2024 10:00:00 Pacific Standard Time\n\nzebra")
-  {
-    var gathered = Draft()
-    for name, file in survey().present {
-      counted = Mail { date: none, sender: "", words: ["cashback1"], problems: [] }
-      gathered.add(draft.prepare(name, Stamp { ..file.stamp, rules_version: 4 }, counted))
-    }
-
-    var index = Index.open("index")
-    index.update(gathered, [])
-  }
-
+  add_older_entries(["cur/1", "cur/2", "cur/3"], rules_version: 4, words: ["cashback1"])
   expect update() == Skipped {} and found("cashback1").is_empty()
   expect found("cashback") == ["mail/cur/1"] and found("invoice") == ["mail/cur/2"]
   expect search.run("index", query.parse(["zebra"]))[0].date == time.parse("2024-03-03T10:00:00Z")
@@ -199,22 +181,10 @@ type Events = List<Event> where it.size <= 3
 
 // Gives each file a segment of its own, with a stamp as the first version saved it.
 fn make_older_index(entries: [OldEntry]) {
-  var index = Index.open("index")
   for number, entry in entries {
     name = "{number % 2}/cur/{number}"
     deliver(name, entry.words.map(word => word.name).join(" "))
-    now = survey().present["/here/mail/{name}"].stamp
-    stamp = Stamp { size: now.size, modified: now.modified, inode: now.inode }
-    words = entry.counted.map(word => copy word.name)
-    var gathered = Draft()
-    gathered.add(draft.prepare("/here/mail/{name}", stamp, Mail {
-      date: none,
-      sender: "",
-      words,
-      problems: [],
-    }))
-
-    index.update(gathered, [])
+    add_older_entries([name], rules_version: 1, words: entry.counted.map(word => copy word.name))
   }
 }
 

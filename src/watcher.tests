@@ -32,7 +32,7 @@ fn while_watching<E>(scene: fn() fails E) {
   })
 }
 
-fn while_watching_roots<E>(roots: [Root], scene: fn() fails E) {
+pub fn while_watching_roots<E>(roots: [Root], scene: fn() fails E) {
   tasks.cancel_when(
     () => scene(),
     () => {

@@ -3,41 +3,16 @@
 import base64
 import os
 import random
-import shutil
-import subprocess
 
-PROGRAM = os.environ["PROGRAM"]
+from helpers import found, name_of, run, start_again, update, write
+
 MIB = 1 << 20
 SENT = b"From: ann@example.org\nDate: 4 Jan 2027 10:00 UT\nSubject: Plans\n"
 HTML = SENT + b"Content-Type: text/html\n\n"
 random.seed(1)
 
-
-def write(name, *pieces):
-    os.makedirs(os.path.dirname(f"Mail/{name}"), exist_ok=True)
-    with open(f"Mail/{name}", "wb") as file:
-        file.writelines(pieces)
-
-
-def start_again():
-    shutil.rmtree("Mail")
-    shutil.rmtree("index")
-
-
-def update(exit_code=0, memory="1G"):
-    """Returns the log. A file that doesn't fit in `memory` is skipped, so the exit code is 1."""
-    result = subprocess.run(
-        [PROGRAM, "update", "--index", "index", "Mail"],
-        env={**os.environ, "STET_MEMORY": memory},
-        capture_output=True,
-        text=True,
-    )
-    assert result.returncode == exit_code, (result.returncode, result.stderr)
-    return result.stderr.splitlines()
-
-
-def name_of(path):
-    return os.path.relpath(path, os.path.realpath("Mail"))
+# A file that doesn't fit in the memory that a run is given is skipped, so the exit code is 1.
+os.environ["STET_MEMORY"] = "1G"
 
 
 def limited(log):
@@ -45,21 +20,10 @@ def limited(log):
     return sorted({name_of(line.split('"')[1]) for line in warnings})
 
 
-def found(query):
-    result = subprocess.run([PROGRAM, "search", "--index", "index", query], capture_output=True)
-    assert result.returncode == (0 if result.stdout else 1), result.stderr
-    return sorted(name_of(line.split("\t")[0]) for line in result.stdout.decode().splitlines())
-
-
-def shown(query, memory="1G"):
+def shown(query, memory=None):
     """Returns each match's excerpt, by its name."""
-    result = subprocess.run(
-        [PROGRAM, "search", "--index", "index", "--show", query],
-        env={**os.environ, "STET_MEMORY": memory},
-        capture_output=True,
-        text=True,
-        check=True,
-    )
+    result = run("search", "--show", query, memory=memory)
+    assert result.returncode == 0, result.stderr
     lines = [line.split("\t") for line in result.stdout.splitlines()]
     assert all((path in result.stderr) == (excerpt == "-") for path, *_, excerpt in lines)
     return {name_of(path): excerpt for path, *_, excerpt in lines}

@@ -4,42 +4,23 @@ import itertools
 import os
 import random
 import resource
-import shutil
 import string
 import subprocess
 
-PROGRAM = os.environ["PROGRAM"]
+from helpers import PROGRAM, found, start_again, update, write
+
 SENT = "From: ann@ex.org\nDate: 3 Mar 2024 10:00 UT\n"
 random.seed(1)
 
 
-def write(number, text):
-    os.makedirs("Mail/cur", exist_ok=True)
-    with open(f"Mail/cur/{number}", "w", encoding="utf-8") as file:
-        file.write(SENT + text)
+def deliver(number, text):
+    write(f"cur/{number}", (SENT + text).encode())
 
 
 def check_memory():
     """This is the highest peak of any run so far. STET_MEMORY wouldn't stop one that's too high."""
     peak = resource.getrusage(resource.RUSAGE_CHILDREN).ru_maxrss * 1024
     assert peak < 1_000_000_000, f"it took {peak // 1_000_000} MB"
-
-
-def update():
-    subprocess.run([PROGRAM, "update", "--index", "index", "Mail"], check=True)
-    check_memory()
-
-
-def found(query):
-    result = subprocess.run([PROGRAM, "search", "--index", "index", query], capture_output=True)
-    assert result.returncode == (0 if result.stdout else 1), result.stderr
-    lines = result.stdout.decode().splitlines()
-    return sorted(int(os.path.basename(line.split("\t")[0])) for line in lines)
-
-
-def start_again():
-    shutil.rmtree("Mail")
-    shutil.rmtree("index")
 
 
 def report(size):
@@ -51,11 +32,12 @@ for count, size in [(2000, 32 << 10), (64, 1 << 20)]:
     ends = []
     for number in range(count):
         rows = report(size)
-        write(number, "\n" + "\n".join(rows))
+        deliver(number, "\n" + "\n".join(rows))
         ends.append((rows[0], rows[-1]))
     update()
+    check_memory()
     for number in [*range(0, count, count // 32), count - 1]:
-        assert found(ends[number][0]) == found(ends[number][1]) == [number]
+        assert found(ends[number][0]) == found(ends[number][1]) == [f"cur/{number}"]
     start_again()
 
 
@@ -81,7 +63,8 @@ for count, subject_size, body_size in [(6, 1_000_000, 4 << 20), (48, 500_000, 0)
     )
     for number in range(count):
         subject, body = dense(words, subject_size), dense(words, body_size)[: 4 << 20]
-        write(number, f"Subject: {subject[:1_000_000]}\n\n{body}")
+        deliver(number, f"Subject: {subject[:1_000_000]}\n\n{body}")
     watch(cores=32, total=count)
-    assert found("aaaa") == [0] and found((body or subject).split()[-2]) == [count - 1]
+    assert found("aaaa") == ["cur/0"]
+    assert found((body or subject).split()[-2]) == [f"cur/{count - 1}"]
     start_again()

@@ -1,15 +1,22 @@
 """Runs the built program on the folder Mail, for the scripts beside this file."""
 import os
+import resource
 import shutil
 import subprocess
 
 PROGRAM = os.environ["PROGRAM"]
+SENT = "From: ann@ex.org\nDate: 3 Mar 2024 10:00 UT\n"
 
 
 def write(name, *pieces):
     os.makedirs(os.path.dirname(f"Mail/{name}"), exist_ok=True)
     with open(f"Mail/{name}", "wb") as file:
         file.writelines(pieces)
+
+
+def deliver(name, text):
+    """The text may begin with more of the header."""
+    write(f"cur/{name}", (SENT + text).encode())
 
 
 def start_again():
@@ -33,6 +40,12 @@ def update(exit_code=0, **limits):
     result = run("update", "Mail", **limits)
     assert result.returncode == exit_code, (result.returncode, result.stderr)
     return result.stderr.splitlines()
+
+
+def check_memory():
+    """This is the highest peak of any run so far. STET_MEMORY wouldn't stop one that's too high."""
+    peak = resource.getrusage(resource.RUSAGE_CHILDREN).ru_maxrss * 1024
+    assert peak < 1_000_000_000, f"it took {peak // 1_000_000} MB"
 
 
 def name_of(path):

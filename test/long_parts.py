@@ -1,6 +1,6 @@
 #!/usr/bin/env python3
 """The quote rules look far below a line. Doing that afresh for each line would be far too slow."""
-from helpers import found, update, write
+from helpers import deliver, found, update
 
 ROOM = (4 << 20) - 100  # Nearly all the text that's looked at.
 
@@ -16,9 +16,8 @@ bodies = {
     "blanks": "--- Original Message ---\n" + repeated("\n") + "> quoted\n",
 }
 
-SENT = "From: bob@example.org\nDate: 4 Jan 2027 10:00 UT\n"
 for name, body in bodies.items():
-    write(f"cur/{name}", f"{SENT}\n{body}answer\n".encode())
+    deliver(name, f"\n{body}answer\n")
 update(timeout=120)
 
 assert found("answer") == sorted(f"cur/{name}" for name in bodies)

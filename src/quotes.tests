@@ -48,7 +48,7 @@ test "only a mail address makes an attribution quote the unmarked text below it"
   expect own("Yes.\nOn Monday, {other} wrote:\nAgreed.") == "Yes.|Agreed."
 }
 
-test "the history that Outlook adds is left out" {
+test "the unmarked quote that Outlook adds is left out" {
   expect own("Yes.\n-----Original Message-----\nFrom: Ann\n\nShip it?") == "Yes."
   expect own("Yes.\n\nFrom: Ann\nSent: Monday\nTo: Bob\n\nShip it?") == "Yes."
   expect own("Yes.\n*From:* Ann\n*Sent:* Monday\n\nShip it?") == "Yes."

@@ -190,42 +190,13 @@ fn has_between(positions: [Size], low: Int, high: Int) -> Bool {
     and first <= high
 }
 
-// These two join numbering and matching, so that they speak of the message's text itself.
-pub proof fn phrase_matches_consecutive_words(words: [Text], phrase: Phrase, start: Size) {
-  claim phrase_starts(of_words(words), phrase).has(start) == reads(words, phrase, start)
-
-  phrases_agree(words, of_words(words), phrase)
-}
-
-pub proof fn near_matches_words_within_distance(
-  words: [Text],
-  first: Phrase,
-  second: Phrase,
-  distance: Distance,
-  start: Size,
-) {
-  claim near_starts(of_words(words), first, second, distance).has(start)
-    == (reads(words, first, start) and any other: Size {
-      reads(words, second, other) and are_within(start, first.size, other, second.size, distance)
-    })
-
-  phrases_agree(words, of_words(words), first)
-  phrases_agree(words, of_words(words), second)
-}
-
-// A search only has the positions of its own words, and these say that that's enough.
+// Joins numbering and matching, so that the claims above speak of the message's text itself. It
+// only needs the positions of the phrase's own words, which are all that a search has.
 pub proof fn phrase_matches_text(found: WordPositions, phrase: Phrase, text: [Text]) {
   require text.size <= 1 << 48
   require every word in phrase { numbers(found, word, text) }
   claim every start: Size {
     has_phrase_at(found, phrase, start) == reads(text, phrase, start)
-  }
-}
-
-proof fn phrases_agree(words: [Text], found: WordPositions, phrase: Phrase) {
-  require is_numbering(found, words)
-  claim every start: Size {
-    has_phrase_at(found, phrase, start) == reads(words, phrase, start)
   }
 }
 

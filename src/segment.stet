@@ -160,8 +160,6 @@ fn read_page(file: io.File, extent: Extent) -> List<u8> {
   page
 }
 
-pub fn Segment.size(self) -> Size { @directory.message_count }
-
 // Returns the most of its bytes that a merge holds at once: the directory's, and one page of words.
 pub fn Segment.bytes_held_by_merge(self) -> Int {
   pages = @directory.word_pages

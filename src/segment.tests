@@ -25,7 +25,7 @@ test "messages and words are found on whichever page they are" {
   count = each(0, 1, 64, 65, 200)
   write(count)
   segment = Segment.open(io.Folder.open_to_read("."), 0)
-  expect segment.size() == count
+  expect segment.directory.message_count == count
   slots = List.filled_by(count, slot => Slot(slot))
   expect segment.messages(slots) == slots.map(slot => message(slot))
   for number in 0..count { expect segment.postings(word(number)) == postings_of(number) }

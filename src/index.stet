@@ -18,9 +18,6 @@ const checkpoint_bytes = 64 << 10  // Every search replays the log, so it's kept
 // Another process has the index open for changes.
 pub data Busy {}
 
-// The folder is a maildir's cur or new.
-pub data AmongMail {}
-
 // The folder has no index, and isn't empty.
 pub data Occupied {}
 
@@ -39,7 +36,7 @@ pub unique type Index {
 
 // Creates the index if the folder is missing or empty.
 pub fn Index.open(path: Path) -> Index {
-  if maildirs.is_for_mail(path) { fail AmongMail {} }
+  maildirs.check_not_for_mail(path)
   io.make_private_folders(path)
   folder = io.Folder.open_to_edit(path)
   lock = folder.lock(0s) catch io.Error { reason: :busy, .. } { fail Busy {} }

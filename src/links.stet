@@ -13,9 +13,6 @@ const aside_folder = "tmp/mailsearch-clearing"
 // The maildir has this regular file, which clearing it out would destroy.
 pub data HoldsMail { path: Text }
 
-// The folder that's named for the maildir is itself a cur or a new.
-pub data AmongMail { path: Text }
-
 // Makes the maildir if it's missing, and leaves just a link to each message in its cur and new.
 // No other search changes them until the lock that it returns is dropped.
 pub fn fill(path: Path, messages: [Message]) -> io.Lock {
@@ -53,7 +50,7 @@ pub fn fill(path: Path, messages: [Message]) -> io.Lock {
     }
   }
 
-  if maildirs.is_for_mail(path) { fail AmongMail { path: path.display() } }
+  maildirs.check_not_for_mail(path)
   maildir = io.Folder.open_or_create(path)
   _ = leftovers(maildir)  // One that's refused isn't even given the folders that it lacks.
   for name in ["cur", "new", "tmp"] { maildir.make_folders(name) }

@@ -51,11 +51,16 @@ pub fn Root.name_of(self, below: Str) -> Text {
 // A maildir keeps its messages in cur/ and new/. Those in tmp/ are still being delivered.
 pub fn is_message_folder(name: Str) -> Bool { name is "cur" | "new" }
 
-// Whether its files would be taken for messages, once links are followed. It needn't exist yet.
-pub fn is_for_mail(path: Path) -> Bool {
+// A folder that the program was to write in is a maildir's cur or new.
+pub data AmongMail { path: Text }
+
+// Fails if its files would be taken for messages, once links are followed. It needn't exist yet.
+pub fn check_not_for_mail(path: Path) {
   resolved = io.real_path(path) catch io.Error { reason: :missing, .. } { path.display() }
   names = resolved.split('/').filter(name => name is not "" | ".")
-  names.last() is some(name) and is_message_folder(name)
+  if names.last() is some(name) and is_message_folder(name) {
+    fail AmongMail { path: path.display() }
+  }
 }
 
 pub fn is_message(path: Str) -> Bool {

@@ -7,11 +7,11 @@ import io
 import settings
 import system
 import time
-import ./index { AmongMail, Busy, Index, Occupied }
+import ./index { Busy, Index, Occupied }
 import ./indexer
 import ./links { HoldsMail }
 import ./location
-import ./maildirs { Root, Survey }
+import ./maildirs { AmongMail, Root, Survey }
 import ./narrowing { Filter }
 import ./postings { Damaged }
 import ./query { Query }
@@ -180,6 +180,16 @@ fn explain_damage(folder: Path) -> LogLine {
   }
 }
 
+// Each command only writes in one folder, so that's the one that was refused.
+fn explain_among_mail(path: Text, command: Command) -> LogLine {
+  option: LogLine = match command {
+    :watch(_) | :update(_) => "--index"
+    :search(_, _) => "--links"
+  }
+
+  "mailsearch: {path} is a cur or new folder, which is for mail, so give {option} another"
+}
+
 fn main() -> u8 {
   options = cli.read<Options>("mailsearch") catch e { return cli.report(e) }
   folder = index_folder(options.index) catch e { return io.report(2, "mailsearch: {e}") }
@@ -190,12 +200,9 @@ fn main() -> u8 {
       Damaged(_) | error.Error { cause: :damaged, .. } => explain_damage(folder)
       error.Error { cause: :missing, .. } => no_index(folder)
       Busy(_) => "mailsearch: another mailsearch is updating {folder}"
-      AmongMail(_) =>
-        "mailsearch: {folder} is a cur or new folder, which is for mail, so give --index another"
+      AmongMail(e) => explain_among_mail(e.path, options.command)
       Occupied(_) =>
         "mailsearch: {folder} has no index and isn't empty, so give --index an empty folder"
-      links.AmongMail(e) =>
-        "mailsearch: {e.path} is a cur or new folder, which is for mail, so give --links another"
       HoldsMail(held) =>
         "mailsearch: {held.path} may be mail, so move it or give --links another folder"
       error.Error(e) => "mailsearch: {e.detail()}"

@@ -1,35 +1,43 @@
 // Finds where a clause first matches in a message's words.
 import ./positions { Distance, Phrase }
 import ./query { Clause }
-import ./words { Span }
+
+// Some of a text's words, by their positions. `end` is just past the last.
+pub data WordSpan { start: Size, end: Size }
 
 // The words of one match. A NEAR's sides are in the text's order, which needn't be the query's.
-pub type Place = phrase(Span) | near(Span, Span)
+pub type Occurrence = phrase(WordSpan) | near(WordSpan, WordSpan)
 
-pub fn Place.start(self) -> Size {
+pub fn Occurrence.start(self) -> Size {
   match self {
     :phrase(span) | :near(span, _) => span.start
   }
 }
 
-pub fn Place.end(self) -> Size {
+pub fn Occurrence.end(self) -> Size {
   match self {
     :phrase(span) | :near(_, span) => span.end
   }
 }
 
-spec fn covers(span: Span, text: [Text], phrase: Phrase) -> Bool {
+spec fn covers(span: WordSpan, text: [Text], phrase: Phrase) -> Bool {
   positions.reads(text, phrase, span.start) and span.end == span.start + phrase.size
 }
 
-spec fn is_pair(place: Place, text: [Text], left: Phrase, right: Phrase, distance: Int) -> Bool {
-  place is :near(one, other)
+spec fn is_pair(
+  found: Occurrence,
+  text: [Text],
+  left: Phrase,
+  right: Phrase,
+  distance: Int,
+) -> Bool {
+  found is :near(one, other)
     and covers(one, text, left)
     and covers(other, text, right)
     and 0 <= other.start - one.end < distance
 }
 
-pub spec fn Place.is_match(self, text: [Text], clause: Clause) -> Bool {
+pub spec fn Occurrence.is_match(self, text: [Text], clause: Clause) -> Bool {
   match clause {
     :phrase(phrase) => self is :phrase(span) and covers(span, text, phrase)
     :near(first, second, distance) =>
@@ -37,39 +45,39 @@ pub spec fn Place.is_match(self, text: [Text], clause: Clause) -> Bool {
   }
 }
 
-fn Place.is_before(self, other: Place) -> Bool {
+fn Occurrence.is_before(self, other: Occurrence) -> Bool {
   claim result == (@start() < other.start() or (@start() == other.start() and @end() < other.end()))
 
   (@start(), @end()) < (other.start(), other.end())
 }
 
 // Returns the match that begins earliest, and of those the one that ends earliest.
-pub fn find(text: [Text], clause: Clause) -> Place? {
+pub fn find(text: [Text], clause: Clause) -> Occurrence? {
   claim (result is not none) == clause.matches(text)
-  claim if result is some(place) { place.is_match(text, clause) }
-  claim every other: Place {
-    if other.is_match(text, clause) { result is some(place) and not other.is_before(place) }
+  claim if result is some(found) { found.is_match(text, clause) }
+  claim every other: Occurrence {
+    if other.is_match(text, clause) { result is some(found) and not other.is_before(found) }
   }
 
   match clause {
     :phrase(phrase) => {
       start = try positions.starts_in(text, phrase).first()
-      Place.phrase(Span { start, end: start + phrase.size })
+      Occurrence.phrase(WordSpan { start, end: start + phrase.size })
     }
     :near(first, second, distance) => {
       backward = first_pair(text, second, first, distance)
       forward = first_pair(text, first, second, distance) else return backward
-      if backward is some(place) and place.is_before(forward) { place } else { forward }
+      if backward is some(found) and found.is_before(forward) { found } else { forward }
     }
   }
 }
 
-// Returns the earliest place where `right` comes after `left`, within the distance.
-fn first_pair(text: [Text], left: Phrase, right: Phrase, distance: Distance) -> Place? {
-  claim if result is some(place) { is_pair(place, text, left, right, distance) }
-  claim every other: Place {
+// Returns the earliest pair in which `right` comes after `left`, within the distance.
+fn first_pair(text: [Text], left: Phrase, right: Phrase, distance: Distance) -> Occurrence? {
+  claim if result is some(found) { is_pair(found, text, left, right, distance) }
+  claim every other: Occurrence {
     if is_pair(other, text, left, right, distance) {
-      result is some(place) and not other.is_before(place)
+      result is some(found) and not other.is_before(found)
     }
   }
 
@@ -88,7 +96,10 @@ fn first_pair(text: [Text], left: Phrase, right: Phrase, distance: Distance) -> 
     end = start + left.size
     next = try right_starts.get(right_starts.partition_point(each => each < end))
     if next - end < distance {
-      return Place.near(Span { start, end }, Span { start: next, end: next + right.size })
+      return Occurrence.near(
+        WordSpan { start, end },
+        WordSpan { start: next, end: next + right.size },
+      )
     }
   }
 

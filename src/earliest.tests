@@ -1,7 +1,9 @@
+import ./words
+
 // Returns the text with the earliest match in brackets.
 fn marked(text: Str, asked: Str) -> Text? {
   var pieces = words.split(text)
-  sides: List<Span> = match try find(pieces, query.parse([asked])[0]) {
+  sides: List<WordSpan> = match try find(pieces, query.parse([asked])[0]) {
     :phrase(span) => [span]
     :near(one, other) => [one, other]
   }

@@ -1,9 +1,9 @@
 // Picks out what a message's author said around a match.
-import ./earliest
+import ./earliest { WordSpan }
 import ./mail { Mail }
 import ./query { Clause }
 import ./quotes
-import ./words { Span }
+import ./words { ByteSpan }
 
 const ellipsis = " … "
 const context_chars = 60  // how many are kept on each side of a match
@@ -39,27 +39,27 @@ fn around_match(text: Str, clause: Clause) -> Text? {
   claim (result is not none) == clause.matches(words.split(text))
 
   counted = words.split(text)
-  place = try earliest.find(counted, clause)
+  occurrence = try earliest.find(counted, clause)
   passage = Passage { text, counted, spans: words.spans(text) }
-  marked = match place {
+  marked = match occurrence {
     :phrase(side) => passage.bracketed(side)
     :near(one, other) =>
       "{passage.bracketed(one)}{passage.between(one, other)}{passage.bracketed(other)}"
   }
 
-  "{passage.before(place.start())}{marked}{passage.after(place.end() - 1)}"
+  "{passage.before(occurrence.start())}{marked}{passage.after(occurrence.end() - 1)}"
 }
 
 // A text, its words, and the bytes of each. Its methods are given words by their positions.
-type Passage { text: Str, counted: [Text], spans: List<Span> }
+type Passage { text: Str, counted: [Text], spans: List<ByteSpan> }
 
-fn Passage.bracketed(self, side: Span) -> Text {
+fn Passage.bracketed(self, side: WordSpan) -> Text {
   written = @text[@spans[side.start].start..@spans[side.end - 1].end]
   if words.split(written) != @counted[side.start..side.end] { panic("a span isn't its word's") }
   "[{written}]"
 }
 
-fn Passage.between(self, one: Span, other: Span) -> Text {
+fn Passage.between(self, one: WordSpan, other: WordSpan) -> Text {
   gap = @text[@spans[one.end - 1].end..@spans[other.start].start]
   if gap.char_count() <= 2 * context_chars { return gap }
   "{@after(one.end - 1)}{ellipsis}{@before(other.start)}"
@@ -80,7 +80,7 @@ fn Passage.after(self, position: Int) -> Str {
   @text[start..end].trim_end()
 }
 
-fn Passage.word_split_at(self, cut: Size) -> Span? {
+fn Passage.word_split_at(self, cut: Size) -> ByteSpan? {
   span = try @spans.get(@spans.partition_point(each => each.end <= cut))
   if span.start < cut { span } else { none }
 }

@@ -20,7 +20,7 @@ table recorded_answers(version: Int) -> Str {
 // No sample can show a rule that's yet to be written, so any edit to the rules' code fails a test.
 // If it gives some file a different answer, raise `rules_version`, and add such a file below. In
 // either case, then put the new digest here.
-const recorded_code = "3acd8bcda87058f4"
+const recorded_code = "1408dd6b6688c89f"
 
 const mail_code: [u8] = embed "mail.stet"
 const mail_file_code: [u8] = embed "mail_file.stet"

@@ -43,12 +43,12 @@ pub fn split(text: Str) -> List<Text> {
   found
 }
 
-// Some of a text's bytes, or of its words. `end` is just past the last.
-pub data Span { start: Size, end: Size }
+// Some of a text's bytes. `end` is just past the last.
+pub data ByteSpan { start: Size, end: Size }
 
 // Returns the bytes that each of `split`'s words was written with.
-pub fn spans(text: Str) -> List<Span> {
-  var found = List<Span>(), is_in_word = false, can_grow = false
+pub fn spans(text: Str) -> List<ByteSpan> {
+  var found = List<ByteSpan>(), is_in_word = false, can_grow = false
   for (start, c) in unicode.char_indices(text) {
     kind = role(c)
     end = start + c.utf8_size()
@@ -56,7 +56,7 @@ pub fn spans(text: Str) -> List<Span> {
       is_in_word = false
       can_grow = false
     } else if kind is :alone or (kind is :joins and not can_grow) {
-      found.push(Span { start, end })
+      found.push(ByteSpan { start, end })
       is_in_word = true
       can_grow = kind is :joins
     } else if is_in_word and kind is not :invisible {

@@ -37,6 +37,7 @@ pub fn read_next(waiting: [MailFile], limits: Limits, edit skipped: Skipped) -> 
     }
 
     for at, outcome in readings {
+      // Without this, the claim takes a long search.
       invariant is_read_from(gathered, files[..done])
 
       if outcome is :ready(prepared, _) { gathered.add(prepared) }
